@@ -51,3 +51,20 @@ pub fn can_become(shading: Shading, patch: Patch) -> Bool {
 pub fn shade_in(patch: Patch, plot: Plot) -> Shade {
   if patch[plot] { :trampled } else { :spared }
 }
+
+// The largest patch that the shading leaves room for.
+pub fn room_in(shading: Shading) -> Patch {
+  claim every plot: Plot { result[plot] == (shading[plot] != :spared) }
+
+  var room = [false; plot_count]
+  for plot in 0..plot_count { room[plot] = shading[plot] != :spared }
+  room
+}
+
+pub fn shading_of(patch: Patch) -> Shading {
+  claim every plot: Plot { result[plot] == shade_in(patch, plot) }
+
+  var shading = [Shade.spared; plot_count]
+  for plot in 0..plot_count { shading[plot] = shade_in(patch, plot) }
+  shading
+}

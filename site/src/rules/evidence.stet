@@ -1,0 +1,84 @@
+// All that's put before the court, and how the court judges an account of the damage by it.
+import ./garden { Garden }
+import ./household { Contradiction, Household, no_false_alarm, no_missed_alarm }
+import ./plots { Patch, Plot, Shading, can_become, patch_of, room_in, shading_of }
+import ./trail { find_split, is_connected, is_within }
+import ./witness { Villager, Witness }
+
+pub data Evidence { garden: Garden, households: List<Household> }
+
+pub type Objection = testimony(Household, Contradiction) | split(Plot, Plot) | both_gates | no_gate
+pub type Verdict = guilty | not_guilty
+pub type Ruling = verdict(Verdict) | overruled(Objection)
+
+pub fn Evidence.witnesses(self) -> List<Witness> { @households.flat_map(it => it.members) }
+
+pub fn Evidence.witness(self, who: Villager) -> Witness? {
+  @witnesses().first_where(it => it.who == who)
+}
+
+// The rules of the game.
+pub spec fn is_solution(evidence: Evidence, patch: Patch) -> Bool {
+  (every household in evidence.households { household.fits(patch) })
+    and is_connected(patch)
+    and patch[evidence.garden.sty_gate()] != patch[evidence.garden.shed_gate()]
+}
+
+// The rules that the shading has already broken.
+pub fn Evidence.objections(self, shading: Shading) -> List<Objection> {
+  // Nobody objects to a shading that can still be finished into a solution.
+  claim every patch: Patch {
+    if can_become(shading, patch) and is_solution(self, patch) { result.is_empty() }
+  }
+
+  var found = List<Objection>()
+  for household in @households {
+    prove every patch: Patch {
+      if can_become(shading, patch) and household.fits(patch) {
+        household.contradiction(shading) is none
+      }
+    } by {
+      no_false_alarm(household, shading, patch)
+    }
+
+    if household.contradiction(shading) is some(it) { found.push(:testimony(household, it)) }
+  }
+
+  if @objection_to_shape(shading) is some(it) { found.push(it) }
+  found
+}
+
+fn Evidence.objection_to_shape(self, shading: Shading) -> Objection? {
+  match (shading[@garden.sty_gate()], shading[@garden.shed_gate()]) {
+    (:trampled, :trampled) => :both_gates
+    (:spared, :spared) => :no_gate
+    else => {
+      (first, second) = try find_split(patch_of(shading), room_in(shading))
+      :split(first, second)
+    }
+  }
+}
+
+// The court goes by the patch and the testimony alone. It never looks at a case's answer.
+pub fn Evidence.rule_on(self, patch: Patch) -> Ruling {
+  claim (result is :verdict(_)) == is_solution(self, patch)
+  claim if result is :verdict(verdict) { (verdict == :guilty) == patch[@garden.sty_gate()] }
+
+  // The pig is never convicted of damage that leads to the goat.
+  claim if patch[@garden.shed_gate()] { result != :verdict(:guilty) }
+
+  shading = shading_of(patch)
+  for household in @households {
+    proof if household.fits(patch) {
+      no_false_alarm(household, shading, patch)
+    } else {
+      no_missed_alarm(household, shading, patch)
+    }
+
+    if household.contradiction(shading) is some(it) { return :overruled(:testimony(household, it)) }
+  }
+
+  prove patch_of(shading) == patch and room_in(shading) == patch
+  if @objection_to_shape(shading) is some(it) { return :overruled(it) }
+  :verdict(if patch[@garden.sty_gate()] { :guilty } else { :not_guilty })
+}
