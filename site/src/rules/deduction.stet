@@ -1,0 +1,113 @@
+// The plain steps of reasoning that a person takes, one at a time.
+import ./evidence { Evidence }
+import ./garden { Garden }
+import ./household { Household }
+import ./notes { Mark, Move, Notes }
+import ./plots { Plot, Shade, Shading, all_plots, patch_of, plot_count, room_in }
+import ./trail { find_split, trail_from }
+import ./witness { Count, Tally, Witness }
+
+pub type Reason =
+  | count_is_forced(Witness, Mark, Tally)
+  | cannot_be_right(Witness, Tally)
+  | cannot_be_wrong(Witness)
+  | mistake_is_found(Witness)
+  | last_suspect(Witness)
+  | other_gate
+  | cut_off
+  | only_way
+
+pub data Step { move: Move, reason: Reason }
+
+pub fn next_step(evidence: Evidence, notes: Notes) -> Step? {
+  for household in evidence.households {
+    if by_elimination(household, notes) is some(step) { return step }
+  }
+
+  for household in evidence.households {
+    for witness in household.members {
+      if by_count(witness, notes) is some(step) { return step }
+    }
+  }
+
+  by_gates(evidence.garden, notes.shading)
+    else by_reach(notes.shading)
+    else by_bridge(notes.shading)
+}
+
+fn by_elimination(household: Household, notes: Notes) -> Step? {
+  unmarked = household.members.filter(it => notes.mark_on(it) == :unmarked)
+  if unmarked.is_empty() { return none }
+  if household.members.first_where(it => notes.mark_on(it) == :mistaken) is some(mistaken) {
+    return Step { move: :mark(unmarked, :reliable), reason: :mistake_is_found(mistaken) }
+  }
+
+  [last] = unmarked else return none
+  Step { move: :mark([last], :mistaken), reason: :last_suspect(last) }
+}
+
+fn by_count(witness: Witness, notes: Notes) -> Step? {
+  tally = witness.tally(notes.shading)
+  mark = notes.mark_on(witness)
+  if mark == :unmarked and not tally.allows(witness.count) {
+    return Step { move: :mark([witness], :mistaken), reason: :cannot_be_right(witness, tally) }
+  }
+
+  if tally.least == tally.most {
+    if mark != :unmarked { return none }
+    return Step { move: :mark([witness], :reliable), reason: :cannot_be_wrong(witness) }
+  }
+
+  shade = try forced_shade(witness.count, mark, tally)
+  undecided = witness.sees.filter(plot => notes.shading[plot] == :undecided)
+  Step { move: :shade(undecided, shade), reason: :count_is_forced(witness, mark, tally) }
+}
+
+// If the true count can only be at one end of the tally, the undecided plots must all go one way.
+fn forced_shade(count: Count, mark: Mark, tally: Tally) -> Shade? {
+  (fewest, most) = match mark {
+    :reliable => (count, count)
+    :mistaken if not tally.allows(count - 1) => (count + 1, count + 1)
+    :mistaken if not tally.allows(count + 1) => (count - 1, count - 1)
+    else => (count - 1, count + 1)
+  }
+
+  if most == tally.least { :spared } else if fewest == tally.most { :trampled } else { none }
+}
+
+fn by_gates(garden: Garden, shading: Shading) -> Step? {
+  (sty, shed) = (garden.sty_gate(), garden.shed_gate())
+  move: Move = match (shading[sty], shading[shed]) {
+    (:trampled, :undecided) => :shade([shed], :spared)
+    (:spared, :undecided) => :shade([shed], :trampled)
+    (:undecided, :trampled) => :shade([sty], :spared)
+    (:undecided, :spared) => :shade([sty], :trampled)
+    else => return none
+  }
+
+  Step { move, reason: :other_gate }
+}
+
+// A plot that the damage can't reach was spared.
+fn by_reach(shading: Shading) -> Step? {
+  start = try shading.find(:trampled)
+  reached = trail_from(start, room_in(shading)).reached
+  beyond = all_plots.filter(plot => shading[plot] == :undecided and not reached[plot])
+  if beyond.is_empty() { return none }
+  Step { move: :shade(beyond, :spared), reason: :cut_off }
+}
+
+// A plot without which the damage would be in pieces was trampled.
+fn by_bridge(shading: Shading) -> Step? {
+  drawn = patch_of(shading)
+  for plot in 0..plot_count {
+    if shading[plot] != :undecided { continue }
+    var room = room_in(shading)
+    room[plot] = false
+    if find_split(drawn, room) is not none {
+      return Step { move: :shade([plot], :trampled), reason: :only_way }
+    }
+  }
+
+  none
+}

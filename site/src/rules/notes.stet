@@ -1,0 +1,38 @@
+// What has been worked out so far: the shading of the plots, and the marks on the witnesses.
+import ./garden { Garden }
+import ./plots { Patch, Plot, Shade, Shading }
+import ./witness { Witness, villager_count }
+
+pub type Mark = unmarked | reliable | mistaken
+
+pub data Notes { shading: Shading, marks: [Mark; villager_count] }
+
+pub type Move = shade(List<Plot>, Shade) | mark(List<Witness>, Mark)
+
+pub fn Notes.blank(garden: Garden) -> Notes {
+  Notes { shading: garden.blank_shading(), marks: [Mark.unmarked; villager_count] }
+}
+
+pub fn Notes.mark_on(self, witness: Witness) -> Mark { @marks[witness.who] }
+
+pub fn Notes.undecided_count(self) -> Size { @shading.count(shade => shade == :undecided) }
+
+pub fn Notes.make(edit self, move: Move) {
+  match move {
+    :shade(plots, shade) => for plot in plots { @shading[plot] = shade }
+    :mark(witnesses, mark) => for witness in witnesses { @marks[witness.who] = mark }
+  }
+}
+
+// Whether the shading has ruled out what this witness's mark says of them.
+pub fn Notes.belies_mark(self, witness: Witness) -> Bool {
+  match @mark_on(witness) {
+    :unmarked => false
+    :reliable => not witness.can_be_right(@shading)
+    :mistaken => not witness.can_be_off_by_one(@shading)
+  }
+}
+
+pub fn true_mark(witness: Witness, patch: Patch) -> Mark {
+  if witness.is_right(patch) { :reliable } else { :mistaken }
+}
