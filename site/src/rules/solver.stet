@@ -22,20 +22,27 @@ pub fn Argument.move(self) -> Move {
   }
 }
 
-pub data Attempt { notes: Notes, cross_examinations: Int }
+// `suspense` is how many plots had been decided before either gate was.
+pub data Attempt { notes: Notes, cross_examinations: Int, suspense: Int }
 
 // Decides as many plots as it can, with no more cross-examinations than are allowed.
 pub fn solve(evidence: Evidence, allowed: Int) -> Attempt {
   var notes = Notes.blank(evidence.garden)
-  var cross_examinations = 0
+  beds = notes.undecided_count()
+  gates = [evidence.garden.sty_gate(), evidence.garden.shed_gate()]
+  var cross_examinations = 0, suspense = 0
   while notes.undecided_count() > 0 {
+    if gates.all(gate => notes.shading[gate] == :undecided) {
+      suspense = beds - notes.undecided_count()
+    }
+
     argument =
       next_argument(evidence, notes, may_cross_examine: cross_examinations < allowed) else break
     if argument is :cross_examination(_) { cross_examinations += 1 }
     notes.make(argument.move())
   }
 
-  Attempt { notes, cross_examinations }
+  Attempt { notes, cross_examinations, suspense }
 }
 
 pub fn next_argument(
