@@ -1,0 +1,15 @@
+.person { display: block; width: 100%; height: 100%; overflow: visible }
+.clothes { fill: var(--family) }
+.placard { fill: #fffdf5 }
+.count { fill: #2b1d15; font: 700 37px var(--font-sans); text-anchor: middle }
+.sweat { fill: #a5dcf5; stroke: #27688c; stroke-width: 2 }
+.seal { stroke: #fffdf5; stroke-width: 2.5 }
+.tick, .off-by-one { fill: none; stroke-linecap: round; stroke-linejoin: round }
+.tick { stroke: #fff; stroke-width: 4 }
+.off-by-one { stroke: #ffd964; stroke-width: 3 }
+
+.mark-reliable .seal { fill: #23753a }
+.mark-reliable .placard { fill: #dff5d5 }
+.mark-mistaken .seal { fill: #33241f }
+.mark-mistaken .placard { fill: #33241f }
+.mark-mistaken .count { fill: #ffd964 }

@@ -1,0 +1,81 @@
+// Draws the plots as the player has shaded them.
+import ../art/plants { AppleTree, Cabbage, TornLeaves, UnknownCabbage }
+import ../rules/garden { Garden }
+import ../rules/plots { Plot, Shading, all_plots, grid_size, plot_name }
+import ../rules/trail { neighbors }
+import ./layout { move_to, plot_center }
+
+pub view Beds(garden: Garden, shading: Shading) {
+  for plot in garden.beds() {
+    <rect
+      class="soil soil-{shading[plot].name}"
+      transform={move_to(plot_center(plot))}
+      x="-48"
+      y="-48"
+      width="96"
+      height="96"
+      rx="9"
+    />
+  }
+  <Mud shading={shading}/>
+  for plot in garden.beds() {
+    <g class="bed bed-{shading[plot].name}" transform={move_to(plot_center(plot))}>
+      <rect class="edge" x="-50" y="-50" width="100" height="100"/>
+      // Each plant is turned its own way, so that the rows don't look stamped out.
+      <g transform="rotate({plot * 137})">
+        match shading[plot] {
+          :undecided => <UnknownCabbage/>
+          :trampled => <g class="pop"><TornLeaves/></g>
+          :spared => <g class="pop"><Cabbage/></g>
+        }
+      </g>
+      <text x="-43" y="-32">{plot_name(plot)}</text>
+    </g>
+  }
+  for plot in garden.trees {
+    <g class="tree" transform={move_to(plot_center(plot))}><AppleTree/></g>
+  }
+  <GateTag plot={garden.sty_gate()} label="sty" color="#f8bcc0"/>
+  <GateTag plot={garden.shed_gate()} label="shed" color="#c9dce6"/>
+}
+
+view GateTag(plot: Plot, label: Str, color: Literal) {
+  <g class="gate" transform={move_to(plot_center(plot))}>
+    <rect x="-29" y="23" width="58" height="22" rx="11" fill={color}/>
+    <text y="40">{label}</text>
+  </g>
+}
+
+view Mud(shading: Shading) {
+  outline = mud_path(shading)
+
+  <filter id="churned" filterUnits="userSpaceOnUse" x="-10" y="-10" width="720" height="720">
+    <feTurbulence type="fractalNoise" baseFrequency=".035" numOctaves="2"/>
+    <feDisplacementMap in="SourceGraphic" scale="15" xChannelSelector="R" yChannelSelector="G"/>
+  </filter>
+  <g filter="url(#churned)" stroke-linecap="round">
+    <path d={outline} stroke="#8d6440" stroke-width="90"/>
+    <path class="mud" d={outline} stroke="#654126" stroke-width="77"/>
+  </g>
+}
+
+// The mud is one thick line that joins each trampled plot to its trampled neighbors, so plots look
+// joined just when the rules say that they are.
+fn mud_path(shading: Shading) -> Text {
+  var path = ""
+  for plot in all_plots.filter(it => shading[it] == :trampled) {
+    from = plot_center(plot)
+    path.add("M{from.x} {from.y}h0")
+    onward = neighbors(plot).filter(it => it > plot and shading[it] == :trampled)
+    for next in onward {
+      path.add("M{from.x} {from.y}{if next == plot + 1 { "h" } else { "v" }}100")
+    }
+
+    // A square of four would otherwise have a hole in its middle.
+    if onward.size == 2 and shading[plot + grid_size + 1] == :trampled {
+      path.add("M{from.x} {from.y}l100 100")
+    }
+  }
+
+  path
+}

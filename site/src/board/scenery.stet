@@ -1,0 +1,97 @@
+// The parts of the drawing that never change during a case.
+import ../rules/garden { Garden }
+import ../rules/plots { Spot }
+import ../rules/witness { Witness }
+import ../words/village { family_of }
+import ./layout {
+  Point, beds_width, board_width, center_of, move_to, path_width, plot_center, post_center,
+}
+
+pub view Grounds(garden: Garden) {
+  width = beds_width(garden)
+
+  <defs>
+    <pattern id="grass" width="170" height="150" patternUnits="userSpaceOnUse">
+      <path
+        d="M20 30l-4-9m8 9v-12m4 12l4-9M110 95l-4-9m8 9v-12m4 12l4-9M60 135l-3-8m7 8l3-9"
+        stroke="#8fb463"
+        stroke-width="2.5"
+        stroke-linecap="round"
+      />
+      <path d="M135 28h0M45 82h0" stroke="#fffbe9" stroke-width="9" stroke-linecap="round"/>
+      <path d="M135 28h0M45 82h0" stroke="#eab934" stroke-width="4" stroke-linecap="round"/>
+    </pattern>
+  </defs>
+  <rect
+    x={-path_width}
+    y={-path_width}
+    width={board_width(garden)}
+    height={board_width(garden)}
+    fill="url(#grass)"
+  />
+  <rect
+    x="-8"
+    y="-8"
+    width={width + 16}
+    height={width + 16}
+    rx="6"
+    fill="#d2bb88"
+    stroke="#8b6238"
+    stroke-width="7"
+  />
+  for at in 0..=garden.size {
+    <path
+      d="M{at * 100} -8h0M{at * 100} {width + 8}h0M-8 {at * 100}h0M{width + 8} {at * 100}h0"
+      stroke="#6d4a28"
+      stroke-width="13"
+      stroke-linecap="round"
+    />
+  }
+  <GatePath garden={garden} home={garden.sty}/>
+  <GatePath garden={garden} home={garden.shed}/>
+}
+
+// A track from a building, through a gap in the fence.
+view GatePath(garden: Garden, home: Spot) {
+  from = post_center(garden, home)
+  to = plot_center(garden.nearest_plot(home))
+
+  <path d="M{from.x} {from.y}L{to.x} {to.y}" stroke="#e4d2a2" stroke-width="74"/>
+}
+
+// An arrow or a lantern on the fence shows how a witness is looking.
+pub view GazeSign(garden: Garden, witness: Witness) {
+  from = center_of(witness.post)
+
+  <g
+    class="gaze family-{family_of(witness).name}"
+    stroke="#33241f"
+    stroke-width="2.5"
+    stroke-linejoin="round"
+  >
+    match witness.gaze {
+      :along(heading) => {
+        at = Point { x: from.x + heading.across * 40, y: from.y + heading.down * 40 }
+        <path
+          transform="{move_to(at)} rotate({Int(heading) * 45})"
+          d="M0-23L15-3H6V17H-6V-3H-15Z"
+          fill="var(--family)"
+        />
+      }
+      :lantern => {
+        to = plot_center(garden.nearest_plot(witness.post))
+        <g
+          transform={move_to(Point {
+            x: (3 * from.x + 2 * to.x) / 5,
+            y: (3 * from.y + 2 * to.y) / 5,
+          })}
+        >
+          <circle r="27" fill="#fff2a0" fill-opacity=".65" stroke="none"/>
+          <path d="M-9-8H9L11 11H-11Z" fill="#ffe45e"/>
+          <path d="M0-4q7 9 0 12q-7-3 0-12Z" fill="#f07d1a" stroke="none"/>
+          <path d="M-13-8L0-19L13-8ZM-13 11h26v6h-26Z" fill="var(--family)"/>
+        </g>
+      }
+    }
+  </g>
+}
