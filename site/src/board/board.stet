@@ -1,14 +1,19 @@
 // The garden, with the witnesses around it.
 import ../art/animals { GoatShed, Sty }
 import ../art/people { Person }
-import ../rules/evidence { Evidence }
-import ../rules/notes { Notes }
+import ../play/trial { Trial }
+import ../rules/plots { Plot, Shade }
 import ../words/village { full_name }
 import ./beds { Beds }
 import ./layout { board_width, move_to, path_width, percent, post_center }
+import ./plot_buttons { PlotButtons }
 import ./scenery { GazeSign, Grounds }
 
-pub view Board(evidence: Evidence, notes: Notes) {
+pub view Board(edit trial: Trial, brush: Shade) {
+  var pointed: Plot? = none
+
+  evidence = @trial.case.evidence
+  notes = @trial.notes
   garden = evidence.garden
   width = board_width(garden)
 
@@ -20,6 +25,7 @@ pub view Board(evidence: Evidence, notes: Notes) {
       <g transform={move_to(post_center(garden, garden.shed))}><GoatShed mood={:calm}/></g>
       for witness in evidence.witnesses() { <GazeSign garden={garden} witness={witness}/> }
     </svg>
+    <PlotButtons trial={edit @trial} brush={brush} pointed={edit @pointed}/>
     for witness in evidence.witnesses() {
       at = post_center(garden, witness.post)
       <button

@@ -24,6 +24,12 @@ pub fn Notes.make(edit self, move: Move) {
   }
 }
 
+pub fn Notes.after(self, move: Move) -> Notes {
+  var notes = self
+  notes.make(move)
+  notes
+}
+
 // Whether the shading has ruled out what this witness's mark says of them.
 pub fn Notes.belies_mark(self, witness: Witness) -> Bool {
   match @mark_on(witness) {

@@ -1,0 +1,17 @@
+.hearing { display: grid; gap: .7rem 1.75rem; max-width: 40rem; margin: 0 auto; padding: 0 .5rem 1rem }
+
+h1 { margin: 0; font-size: 1.9rem; line-height: 1.15 }
+hgroup p { margin: .15rem 0 0; font: italic 1.02rem/1.3 var(--font-heading) }
+
+/* On a wide screen the garden is as large as the window's height allows, with the court beside it. */
+@media (min-width: 860px) {
+  .hearing {
+    grid-template: auto 1fr / minmax(0, max(26rem, 100dvh - 8.25rem)) minmax(22rem, 28rem);
+    justify-content: center;
+    align-items: start;
+    max-width: none;
+    padding: 0 1.25rem .5rem;
+  }
+
+  .exhibit { grid-area: 1 / 1 / span 2; position: sticky; top: .5rem }
+}

@@ -1,0 +1,69 @@
+import test_tabs { css, open_tab }
+import ./player { plot, spare, spared, trample, trampled }
+
+with test_tabs
+
+test "a click shades a plot, and a second click rubs it out" {
+  tab = open_tab("/")
+  trample(tab, "B1 D2 A4 D2")
+  spare(tab, "C1 A4")
+  expect trampled(tab) == "B1" and spared(tab) == "C1 A4"
+
+  tab.click("Spared")
+  tab.click(plot("D4"))
+  tab.right_click(plot("A1"))
+  expect trampled(tab) == "A1 B1" and spared(tab) == "C1 A4 D4"
+  expect tab.name_of(plot("D4")) == "D4 by the sty, spared"
+}
+
+test "the mud joins plots that share a side, and no others" {
+  tab = open_tab("/")
+  trample(tab, "A1 B1 B2 C3")
+  expect tab.attribute(css(".mud"), "d")
+    == "M50 50h0M50 50h100M150 50h0M150 50v100M150 150h0M250 250h0"
+}
+
+test "a quick drag fills a row, leaves trees and earlier work alone, and is undone at once" {
+  tab = open_tab("/")
+  spare(tab, "C3")
+  tab.hover(plot("A3"))
+  tab.pointer_down()
+  tab.point_at(plot("D3"), 20.0, 20.0)
+  tab.pointer_up()
+  tab.hover(plot("D1"))
+  expect trampled(tab) == "A3 D3" and spared(tab) == "C3"
+  expect tab.attribute(css(".mud"), "d") == "M50 250h0M350 250h0"
+
+  tab.click("Undo")
+  expect trampled(tab) == "" and spared(tab) == "C3"
+  tab.click("Redo")
+  expect trampled(tab) == "A3 D3" and tab.is_disabled("Redo")
+}
+
+test "a second finger is ignored, and an interrupted touch ends its stroke" {
+  tab = open_tab("/")
+  tab.finger_down(plot("A1"), 20.0, 20.0)
+  tab.finger_down(plot("A4"), 20.0, 20.0, finger: 2)
+  tab.finger_move(plot("B4"), 20.0, 20.0, finger: 2)
+  tab.finger_move(plot("B1"), 20.0, 20.0)
+  tab.cancel_touch()
+  tab.tap(plot("D1"))
+  expect trampled(tab) == "A1 B1 D1"
+}
+
+test "the keys move round the garden, hop over trees and shade plots" {
+  tab = open_tab("/")
+  tab.focus(plot("A1"))
+  for key in "up t right enter down down s right space".words() { tab.press(key) }
+  expect trampled(tab) == "A1 B1 C4" and spared(tab) == "B4"
+}
+
+test "starting over can be undone" {
+  tab = open_tab("/")
+  expect tab.is_disabled("Start over") and tab.is_disabled("Undo")
+  trample(tab, "A1 B2")
+  tab.click("Start over")
+  expect trampled(tab) == ""
+  tab.click("Undo")
+  expect trampled(tab) == "A1 B2"
+}
