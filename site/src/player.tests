@@ -15,3 +15,22 @@ pub fn spare(tab: BrowserTab, names: Str) {
 // These two read the drawing, and not the buttons that lie over it.
 pub fn trampled(tab: BrowserTab) -> Text { tab.texts(css(".bed-trampled")).join(" ") }
 pub fn spared(tab: BrowserTab) -> Text { tab.texts(css(".bed-spared")).join(" ") }
+
+pub fn witness(name: Str) -> Text { css(".board .witness[aria-label^='{name} ']") }
+
+// The plots that have an outline for this purpose, found by where the outlines are drawn.
+pub fn highlighted(tab: BrowserTab, purpose: Str) -> Text {
+  var names = List<Text>()
+  for nth in 1..=tab.count(css(".highlight-{purpose} rect")) {
+    transform = tab.attribute(css(".highlight-{purpose} rect:nth-child({nth})"), "transform")
+    for row in 0..7 {
+      for column, letter in "ABCDEFG".bytes {
+        if transform == "translate({column * 100 + 50} {row * 100 + 50})" {
+          names.push("{Char(letter)}{row + 1}")
+        }
+      }
+    }
+  }
+
+  names.sorted().join(" ")
+}

@@ -4,7 +4,8 @@
 .count { fill: #2b1d15; font: 700 37px var(--font-sans); text-anchor: middle }
 .sweat { fill: #a5dcf5; stroke: #27688c; stroke-width: 2 }
 .seal { stroke: #fffdf5; stroke-width: 2.5 }
-.tick, .off-by-one { fill: none; stroke-linecap: round; stroke-linejoin: round }
+.query { stroke: #33241f; stroke-width: 3.5 }
+.tick, .off-by-one, .query { fill: none; stroke-linecap: round; stroke-linejoin: round }
 .tick { stroke: #fff; stroke-width: 4 }
 .off-by-one { stroke: #ffd964; stroke-width: 3 }
 

@@ -19,7 +19,12 @@ const skins: [Literal] = ["#f6d3b3", "#d9a376", "#f0bf9a", "#a9714b", "#e8b58c"]
 const hair_colors: [Literal] = ["#5a3a22", "#d8d3c8", "#b4592b"]
 
 // A witness sweats when the shading shows that their count can't be right.
-pub view Person(witness: Witness, mark: Mark, is_sweating: Bool = false) {
+pub view Person(
+  witness: Witness,
+  mark: Mark,
+  is_sweating: Bool = false,
+  is_mark_in_doubt: Bool = false,
+) {
   family = family_of(witness)
 
   <svg
@@ -39,7 +44,7 @@ pub view Person(witness: Witness, mark: Mark, is_sweating: Bool = false) {
     if is_sweating {
       <path class="sweat" d="M-29-26q11 15 0 18q-11-3 0-18Z"/>
     }
-    <MarkBadge mark={mark}/>
+    <MarkBadge mark={mark} is_in_doubt={is_mark_in_doubt}/>
   </svg>
 }
 
@@ -61,10 +66,14 @@ view Head(who: Int, is_abashed: Bool) {
   />
 }
 
-view MarkBadge(mark: Mark) {
+view MarkBadge(mark: Mark, is_in_doubt: Bool) {
   <g transform="translate(32 -3)">
     match mark {
       :unmarked => {}
+      _ if is_in_doubt => {
+        <circle r="15" fill="#ffc21f" stroke="#33241f" stroke-width="2"/>
+        <path class="query" d="M-5-4c0-7 11-7 10 0c0 4-5 3-5 7M0 9h0"/>
+      }
       :reliable => {
         <circle class="seal" r="15"/>
         <path class="tick" d="M-7 0l5 6 9-12"/>

@@ -9,13 +9,4 @@
 }
 
 .drawing { display: block; width: 100% }
-
-.witness {
-  all: unset;
-  position: absolute;
-  aspect-ratio: 100 / 114;
-  translate: -50% -50%;
-  border-radius: 24%;
-  cursor: pointer;
-  touch-action: manipulation;
-}
+.post { position: absolute; translate: -50% -50% }

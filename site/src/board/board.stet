@@ -1,17 +1,16 @@
 // The garden, with the witnesses around it.
 import ../art/animals { GoatShed, Sty }
-import ../art/people { Person }
+import ../play/attention { Attention }
+import ../play/witness_button { WitnessButton }
 import ../play/trial { Trial }
-import ../rules/plots { Plot, Shade }
-import ../words/village { full_name }
+import ../rules/plots { Shade }
 import ./beds { Beds }
+import ./highlights { Highlight }
 import ./layout { board_width, move_to, path_width, percent, post_center }
 import ./plot_buttons { PlotButtons }
 import ./scenery { GazeSign, Grounds }
 
-pub view Board(edit trial: Trial, brush: Shade) {
-  var pointed: Plot? = none
-
+pub view Board(edit trial: Trial, edit attention: Attention, brush: Shade) {
   evidence = @trial.case.evidence
   notes = @trial.notes
   garden = evidence.garden
@@ -21,22 +20,22 @@ pub view Board(edit trial: Trial, brush: Shade) {
     <svg class="drawing" viewBox="{-path_width} {-path_width} {width} {width}" aria-hidden="true">
       <Grounds garden={garden}/>
       <Beds garden={garden} shading={notes.shading}/>
+      if @attention.witness() is some(witness) { <Highlight plots={witness.sees} purpose={:seen}/> }
       <g transform={move_to(post_center(garden, garden.sty))}><Sty mood={:calm}/></g>
       <g transform={move_to(post_center(garden, garden.shed))}><GoatShed mood={:calm}/></g>
       for witness in evidence.witnesses() { <GazeSign garden={garden} witness={witness}/> }
     </svg>
-    <PlotButtons trial={edit @trial} brush={brush} pointed={edit @pointed}/>
+    <PlotButtons trial={edit @trial} brush={brush} pointed={edit @attention.plot}/>
     for witness in evidence.witnesses() {
       at = post_center(garden, witness.post)
-      <button
-        class="witness"
-        aria-label={full_name(witness)}
+      <div
+        class="post"
         style.left="{percent(garden, at.x + path_width)}%"
         style.top="{percent(garden, at.y + path_width)}%"
         style.width="{percent(garden, 90)}%"
       >
-        <Person witness={witness} mark={notes.mark_on(witness)}/>
-      </button>
+        <WitnessButton witness={witness} trial={edit @trial} attention={edit @attention}/>
+      </div>
     }
   </div>
 }

@@ -1,5 +1,7 @@
 .hearing { display: grid; gap: .7rem 1.75rem; max-width: 40rem; margin: 0 auto; padding: 0 .5rem 1rem }
 
+.proceedings { display: grid; gap: .5rem }
+
 h1 { margin: 0; font-size: 1.9rem; line-height: 1.15 }
 hgroup p { margin: .15rem 0 0; font: italic 1.02rem/1.3 var(--font-heading) }
 

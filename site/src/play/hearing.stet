@@ -1,12 +1,16 @@
 // The screen on which one case is played.
 import ../board/board { Board }
+import ../court/roll { Roll }
+import ../court/stand { Stand }
 import ../rules/case { Case }
 import ../rules/plots { Shade }
+import ./attention { Attention }
 import ./toolbar { Toolbar }
 import ./trial { Trial }
 
 pub view Hearing(case: Case, title: Str, charge: Str) {
   var trial = Trial(case)
+  var attention = Attention {}
   var brush = Shade.trampled
 
   <main class="hearing">
@@ -15,8 +19,12 @@ pub view Hearing(case: Case, title: Str, charge: Str) {
       <p>{charge}</p>
     </hgroup>
     <div class="exhibit">
-      <Board trial={edit @trial} brush={@brush}/>
+      <Board trial={edit @trial} attention={edit @attention} brush={@brush}/>
       <Toolbar trial={edit @trial} brush={edit @brush}/>
+    </div>
+    <div class="proceedings">
+      <Stand witness={@attention.called} trial={edit @trial}/>
+      <Roll trial={edit @trial} attention={edit @attention}/>
     </div>
   </main>
 }

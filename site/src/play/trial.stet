@@ -1,8 +1,9 @@
 // A case that's being played. Every change that the player makes goes through here.
 import extra/undo
 import ../rules/case { Case }
-import ../rules/notes { Notes }
+import ../rules/notes { Mark, Notes }
 import ../rules/plots { Plot, Shade, Spot, spot_of }
+import ../rules/witness { Witness }
 
 // A drag of the brush. It only changes plots that are as its first plot was, so a sweep along a row
 // leaves earlier work alone.
@@ -67,6 +68,10 @@ fn lies_on_line(spot: Spot, from: Spot, to: Spot) -> Bool {
 }
 
 pub fn Trial.end_stroke(edit self) { @stroke = none }
+
+pub fn Trial.mark(edit self, witness: Witness, mark: Mark) {
+  @revise(@notes.after(:mark([witness], mark)))
+}
 
 pub fn Trial.undo(edit self) {
   var notes = @notes

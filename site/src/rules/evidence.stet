@@ -3,7 +3,7 @@ import ./garden { Garden }
 import ./household { Contradiction, Household, no_false_alarm, no_missed_alarm }
 import ./plots { Patch, Plot, Shading, can_become, patch_of, room_in, shading_of }
 import ./trail { find_split, is_connected, is_within }
-import ./witness { Villager, Witness }
+import ./witness { Witness }
 
 pub data Evidence { garden: Garden, households: List<Household> }
 
@@ -12,10 +12,6 @@ pub type Verdict = guilty | not_guilty
 pub type Ruling = verdict(Verdict) | overruled(Objection)
 
 pub fn Evidence.witnesses(self) -> List<Witness> { @households.flat_map(it => it.members) }
-
-pub fn Evidence.witness(self, who: Villager) -> Witness? {
-  @witnesses().first_where(it => it.who == who)
-}
 
 // The rules of the game.
 pub spec fn is_solution(evidence: Evidence, patch: Patch) -> Bool {

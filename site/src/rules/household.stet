@@ -30,6 +30,15 @@ pub fn Household.contradiction(self, shading: Shading) -> Contradiction? {
   none
 }
 
+// Whether a member whose count can't be right can still be the household's one mistake.
+pub fn Household.can_excuse(self, member: Witness, shading: Shading) -> Bool {
+  claim if @members.has(member) and not member.can_be_right(shading) {
+    result == (@contradiction(shading) is none)
+  }
+
+  member.can_be_off_by_one(shading) and @members.count(it => not it.can_be_right(shading)) == 1
+}
+
 // There's never a contradiction while some way to finish the shading would suit the household.
 pub proof fn no_false_alarm(household: Household, shading: Shading, patch: Patch) {
   require can_become(shading, patch) and household.fits(patch)

@@ -1,0 +1,23 @@
+/* The stand keeps its height as witnesses come and go, so that nothing moves under the pointer. */
+.stand {
+  display: grid;
+  grid-template: auto auto 1fr / 3.4rem 1fr;
+  gap: .1rem .6rem;
+  min-height: 8.4rem;
+  padding: .5rem .7rem;
+  border: 1px solid var(--rule);
+  border-radius: 12px;
+  background: var(--sheet);
+}
+
+.vacant { grid-area: 1 / 1 / -1 / -1; place-self: center; max-width: 21rem; text-align: center; color: var(--muted-foreground) }
+.portrait { grid-row: span 3; align-self: center }
+header { display: flex; align-items: center; gap: .3rem }
+h2 { margin: 0 auto 0 0; font-size: 1.1rem; white-space: nowrap }
+p { margin: 0 }
+.statement { font: italic 1rem/1.2 var(--font-heading) }
+.tally { font-size: .82rem; line-height: 1.25; color: var(--muted-foreground) }
+.tally b { color: var(--foreground) }
+
+.choice-reliable[aria-pressed=true] { background: #23753a; color: #fff }
+.choice-mistaken[aria-pressed=true] { background: #33241f; color: #ffd964 }

@@ -1,0 +1,51 @@
+// The witness stand, where one witness's testimony is read out and marked.
+import ../art/people { Person }
+import ../play/trial { Trial }
+import ../rules/notes { Mark }
+import ../rules/witness { Witness }
+import ../words/testimony { standing, statement, tally_of }
+import ../words/village { full_name }
+
+pub view Stand(witness: Witness?, edit trial: Trial) {
+  <section class="stand" aria-label="Witness stand">
+    if witness is some(speaker) {
+      <Testimony witness={speaker} trial={edit @trial}/>
+    } else {
+      <p class="vacant">
+        "Press a witness to hear them and light up their view. Press again to mark them reliable or mistaken."
+      </p>
+    }
+  </section>
+}
+
+view Testimony(witness: Witness, edit trial: Trial) {
+  notes = @trial.notes
+  household = @trial.case.evidence.households.first_where(it => it.members.has(witness)) else return
+
+  <div class="portrait"><Person witness={witness} mark={notes.mark_on(witness)}/></div>
+  <header>
+    <h2>{full_name(witness)}</h2>
+    <MarkButton witness={witness} mark={:reliable} trial={edit @trial}>"Reliable"</MarkButton>
+    <MarkButton witness={witness} mark={:mistaken} trial={edit @trial}>"Mistaken"</MarkButton>
+  </header>
+  <p class="statement">{statement(witness)}</p>
+  <p class="tally">
+    "{tally_of(witness, notes)} "
+    <b>
+      {standing(witness, household, notes)}
+      if notes.belies_mark(witness) { " Your mark disagrees." }
+    </b>
+  </p>
+}
+
+view MarkButton(witness: Witness, mark: Mark, edit trial: Trial, children: view()) {
+  is_set = @trial.notes.mark_on(witness) == mark
+
+  <button
+    class="small choice-{mark.name}"
+    aria-pressed={is_set}
+    on.click={@trial.mark(witness, if is_set { :unmarked } else { mark })}
+  >
+    children()
+  </button>
+}

@@ -1,0 +1,17 @@
+.witness {
+  all: unset;
+  display: block;
+  position: relative;
+  width: 100%;
+  aspect-ratio: 100 / 114;
+  border-radius: 26%;
+  cursor: pointer;
+  touch-action: manipulation;
+  transition: scale .15s, background-color .15s;
+  -webkit-tap-highlight-color: transparent;
+}
+
+.kin { background-color: #ffffff70 }
+.watching { scale: 1.14; filter: drop-shadow(0 0 3px #fff) drop-shadow(0 0 2px #fff) }
+.called { background-color: #fff0a0; box-shadow: 0 0 0 2px #d99a00 }
+.witness:focus-visible { outline: 3px solid #1d5fa8; outline-offset: 2px }
