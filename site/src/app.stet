@@ -6,6 +6,11 @@ import ./rules/sketch { read_sketch }
 view Page() {
   case = read_sketch(chapters[0].sketch) else return
 
-  <Hearing case={case} title={chapters[0].title} charge={chapters[0].charge}/>
+  <Hearing
+    case={case}
+    title={chapters[0].title}
+    charge={chapters[0].charge}
+    lesson={chapters[0].lesson}
+  />
   <tooltips.Tooltips/>
 }

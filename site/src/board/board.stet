@@ -2,6 +2,7 @@
 import ../art/animals { GoatShed, Sty }
 import ../play/attention { Attention }
 import ../play/witness_button { WitnessButton }
+import ../play/moods { goat_mood, pig_mood }
 import ../play/trial { Trial }
 import ../rules/plots { Shade }
 import ./beds { Beds }
@@ -21,8 +22,11 @@ pub view Board(edit trial: Trial, edit attention: Attention, brush: Shade) {
       <Grounds garden={garden}/>
       <Beds garden={garden} shading={notes.shading}/>
       if @attention.witness() is some(witness) { <Highlight plots={witness.sees} purpose={:seen}/> }
-      <g transform={move_to(post_center(garden, garden.sty))}><Sty mood={:calm}/></g>
-      <g transform={move_to(post_center(garden, garden.shed))}><GoatShed mood={:calm}/></g>
+      <Highlight plots={@trial.objections().flat_map(it => it.plots(garden))} purpose={:disputed}/>
+      <g transform={move_to(post_center(garden, garden.sty))}><Sty mood={pig_mood(@trial)}/></g>
+      <g transform={move_to(post_center(garden, garden.shed))}>
+        <GoatShed mood={goat_mood(@trial)}/>
+      </g>
       for witness in evidence.witnesses() { <GazeSign garden={garden} witness={witness}/> }
     </svg>
     <PlotButtons trial={edit @trial} brush={brush} pointed={edit @attention.plot}/>

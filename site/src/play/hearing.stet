@@ -1,5 +1,6 @@
 // The screen on which one case is played.
 import ../board/board { Board }
+import ../court/bench { Bench }
 import ../court/roll { Roll }
 import ../court/stand { Stand }
 import ../rules/case { Case }
@@ -8,7 +9,7 @@ import ./attention { Attention }
 import ./toolbar { Toolbar }
 import ./trial { Trial }
 
-pub view Hearing(case: Case, title: Str, charge: Str) {
+pub view Hearing(case: Case, title: Str, charge: Str, lesson: Str) {
   var trial = Trial(case)
   var attention = Attention {}
   var brush = Shade.trampled
@@ -23,6 +24,7 @@ pub view Hearing(case: Case, title: Str, charge: Str) {
       <Toolbar trial={edit @trial} brush={edit @brush}/>
     </div>
     <div class="proceedings">
+      <Bench trial={edit @trial} lesson={lesson}/>
       <Stand witness={@attention.called} trial={edit @trial}/>
       <Roll trial={edit @trial} attention={edit @attention}/>
     </div>

@@ -1,6 +1,7 @@
 // A case that's being played. Every change that the player makes goes through here.
 import extra/undo
 import ../rules/case { Case }
+import ../rules/evidence { Objection }
 import ../rules/notes { Mark, Notes }
 import ../rules/plots { Plot, Shade, Spot, spot_of }
 import ../rules/witness { Witness }
@@ -24,6 +25,9 @@ pub fn Trial.new(take case: Case) -> Trial {
 pub fn Trial.can_undo(self) -> Bool { @history.can_undo() }
 pub fn Trial.can_redo(self) -> Bool { @history.can_redo() }
 pub fn Trial.is_blank(self) -> Bool { @notes == Notes.blank(@case.evidence.garden) }
+
+// Marks are only the player's notes, so they never give rise to an objection.
+pub fn Trial.objections(self) -> List<Objection> { @case.evidence.objections(@notes.shading) }
 
 // Makes one change that can be undone.
 fn Trial.revise(edit self, take notes: Notes) {

@@ -15,3 +15,6 @@
 .watching { scale: 1.14; filter: drop-shadow(0 0 3px #fff) drop-shadow(0 0 2px #fff) }
 .called { background-color: #fff0a0; box-shadow: 0 0 0 2px #d99a00 }
 .witness:focus-visible { outline: 3px solid #1d5fa8; outline-offset: 2px }
+
+.disputed { background-color: #ffc9c0; box-shadow: 0 0 0 3px #d92d20; animation: shake .3s }
+@keyframes shake { 25% { rotate: -7deg } 75% { rotate: 7deg } }

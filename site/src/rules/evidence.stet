@@ -13,6 +13,23 @@ pub type Ruling = verdict(Verdict) | overruled(Objection)
 
 pub fn Evidence.witnesses(self) -> List<Witness> { @households.flat_map(it => it.members) }
 
+pub fn Objection.is_against(self, witness: Witness) -> Bool {
+  match self {
+    :testimony(_, :off_by_more(other)) => witness == other
+    :testimony(_, :two_mistakes(first, second)) => witness == first or witness == second
+    :testimony(household, :no_mistake) => household.members.has(witness)
+    else => false
+  }
+}
+
+pub fn Objection.plots(self, garden: Garden) -> List<Plot> {
+  match self {
+    :testimony(_, _) => []
+    :split(first, second) => [first, second]
+    :both_gates | :no_gate => [garden.sty_gate(), garden.shed_gate()]
+  }
+}
+
 // The rules of the game.
 pub spec fn is_solution(evidence: Evidence, patch: Patch) -> Bool {
   (every household in evidence.households { household.fits(patch) })

@@ -1,0 +1,12 @@
+.bench { overflow: hidden; border: 1px solid var(--rule); border-radius: 12px; background: var(--sheet) }
+.picture { position: relative }
+.speech { display: grid; align-content: center; gap: .2rem; min-height: 5.4rem; padding: .5rem .8rem; font-size: .92rem; line-height: 1.3 }
+
+h2 { margin: 0; font-size: 1.1rem; line-height: 1.2 }
+p { margin: 0 }
+.objecting { color: var(--alarm) }
+
+/* On a phone, what the court says has to stay close to the garden. */
+@media (max-width: 859px) {
+  .picture { display: none }
+}
