@@ -7,12 +7,14 @@
   --paper: light-dark(#f6eedb, #211b16);
   --sheet: light-dark(#fffcf2, #2e261f);
   --rule: light-dark(#dccca8, #4d4034);
+  --secondary: light-dark(#ebdfc2, #43382d);
   --alarm: light-dark(#b3261e, #ff9a8d);
   --relief: light-dark(#23753a, #8fd69b);
   --advice: light-dark(#1d5fa8, #92c2f7);
 }
 
-body { background: var(--paper) }
+html, body { background: var(--paper) }
+h2, h3 { font-family: var(--font-heading); font-weight: 700 }
 
 .family-appleby { --family: #d2412f }
 .family-bramble { --family: #8250b0 }

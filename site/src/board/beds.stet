@@ -1,9 +1,9 @@
 // Draws the plots as the player has shaded them.
 import ../art/plants { AppleTree, Cabbage, TornLeaves, UnknownCabbage }
 import ../rules/garden { Garden }
-import ../rules/plots { Plot, Shading, all_plots, grid_size, plot_name }
+import ../rules/plots { Shading, all_plots, grid_size, plot_name }
 import ../rules/trail { neighbors }
-import ./layout { move_to, plot_center }
+import ./layout { Point, move_to, on_fence, plot_center }
 
 pub view Beds(garden: Garden, shading: Shading) {
   for plot in garden.beds() {
@@ -35,14 +35,14 @@ pub view Beds(garden: Garden, shading: Shading) {
   for plot in garden.trees {
     <g class="tree" transform={move_to(plot_center(plot))}><AppleTree/></g>
   }
-  <GateTag plot={garden.sty_gate()} label="sty" color="#f8bcc0"/>
-  <GateTag plot={garden.shed_gate()} label="shed" color="#c9dce6"/>
+  <GateTag at={on_fence(garden, garden.sty)} label="sty" color="#f8bcc0"/>
+  <GateTag at={on_fence(garden, garden.shed)} label="shed" color="#c9dce6"/>
 }
 
-view GateTag(plot: Plot, label: Str, color: Literal) {
-  <g class="gate" transform={move_to(plot_center(plot))}>
-    <rect x="-29" y="23" width="58" height="22" rx="11" fill={color}/>
-    <text y="40">{label}</text>
+view GateTag(at: Point, label: Str, color: Literal) {
+  <g class="gate" transform={move_to(at)}>
+    <rect x="-29" y="-11" width="58" height="22" rx="11" fill={color}/>
+    <text y="6">{label}</text>
   </g>
 }
 

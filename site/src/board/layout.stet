@@ -24,6 +24,12 @@ pub fn post_center(garden: Garden, post: Spot) -> Point {
   Point { x: step_back(center.x, beds_width(garden)), y: step_back(center.y, beds_width(garden)) }
 }
 
+// The part of the fence that's in front of a post.
+pub fn on_fence(garden: Garden, post: Spot) -> Point {
+  (from, to) = (center_of(post), plot_center(garden.nearest_plot(post)))
+  Point { x: (3 * from.x + 2 * to.x) / 5, y: (3 * from.y + 2 * to.y) / 5 }
+}
+
 fn step_back(at: Int, width: Int) -> Int {
   if at < 0 { -standoff } else if at > width { width + standoff } else { at }
 }

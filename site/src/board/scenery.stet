@@ -4,7 +4,8 @@ import ../rules/plots { Spot }
 import ../rules/witness { Witness }
 import ../words/village { family_of }
 import ./layout {
-  Point, beds_width, board_width, center_of, move_to, path_width, plot_center, post_center,
+  Point, beds_width, board_width, center_of, move_to, on_fence, path_width, plot_center,
+  post_center,
 }
 
 pub view Grounds(garden: Garden) {
@@ -79,13 +80,7 @@ pub view GazeSign(garden: Garden, witness: Witness) {
         />
       }
       :lantern => {
-        to = plot_center(garden.nearest_plot(witness.post))
-        <g
-          transform={move_to(Point {
-            x: (3 * from.x + 2 * to.x) / 5,
-            y: (3 * from.y + 2 * to.y) / 5,
-          })}
-        >
+        <g transform={move_to(on_fence(garden, witness.post))}>
           <circle r="27" fill="#fff2a0" fill-opacity=".65" stroke="none"/>
           <path d="M-9-8H9L11 11H-11Z" fill="#ffe45e"/>
           <path d="M0-4q7 9 0 12q-7-3 0-12Z" fill="#f07d1a" stroke="none"/>
