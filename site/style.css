@@ -25,6 +25,23 @@ h2, h3 { font-family: var(--font-heading); font-weight: 700 }
 .family-gosling { --family: #ef8428 }
 .family-hobnail { --family: #69727e }
 
+.stamp {
+  padding: 0 .45em;
+  border: .2em double;
+  border-radius: .25em;
+  background: #fffcf2;
+  font-family: var(--font-heading);
+  font-weight: 700;
+  line-height: 1.35;
+  letter-spacing: .06em;
+  text-transform: uppercase;
+  white-space: nowrap;
+  rotate: -5deg;
+}
+
+.stamp-guilty { color: #b3261e }
+.stamp-not_guilty { color: #23753a }
+
 @media (prefers-reduced-motion: reduce) {
   * { animation: none !important; transition: none !important }
 }

@@ -11,6 +11,7 @@ view Page() {
     title={chapters[0].title}
     charge={chapters[0].charge}
     lesson={chapters[0].lesson}
+    epilogue={chapters[0].epilogue}
   />
   <tooltips.Tooltips/>
 }

@@ -1,6 +1,8 @@
 // What the page tests share: ways to play, and to read the garden back.
 import test_tabs { BrowserTab, css }
 
+pub const first_answer = "C1 C2 D2 C3 D3 C4"
+
 // The button for a plot such as "C2".
 pub fn plot(name: Str) -> Text { css(".plots [aria-label^='{name}']") }
 

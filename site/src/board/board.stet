@@ -4,9 +4,10 @@ import ../play/attention { Attention }
 import ../play/witness_button { WitnessButton }
 import ../play/moods { goat_mood, pig_mood }
 import ../play/trial { Trial }
-import ../rules/plots { Shade }
+import ../rules/plots { Shade, patch_of }
 import ./beds { Beds }
 import ./highlights { Highlight }
+import ./hoofprints { Hoofprints }
 import ./layout { board_width, move_to, path_width, percent, post_center }
 import ./plot_buttons { PlotButtons }
 import ./scenery { GazeSign, Grounds }
@@ -21,6 +22,9 @@ pub view Board(edit trial: Trial, edit attention: Attention, brush: Shade) {
     <svg class="drawing" viewBox="{-path_width} {-path_width} {width} {width}" aria-hidden="true">
       <Grounds garden={garden}/>
       <Beds garden={garden} shading={notes.shading}/>
+      if @trial.is_over() {
+        <Hoofprints garden={garden} patch={patch_of(notes.shading)}/>
+      }
       if @attention.witness() is some(witness) { <Highlight plots={witness.sees} purpose={:seen}/> }
       <Highlight plots={@trial.objections().flat_map(it => it.plots(garden))} purpose={:disputed}/>
       <g transform={move_to(post_center(garden, garden.sty))}><Sty mood={pig_mood(@trial)}/></g>

@@ -6,7 +6,12 @@ h2 { margin: 0; font-size: 1.1rem; line-height: 1.2 }
 p { margin: 0 }
 .objecting { color: var(--alarm) }
 
+.miscounts { font-size: .8rem }
+
+.stamp { position: absolute; left: 50%; bottom: .45rem; translate: -50%; font-size: 1.25rem; animation: stamp .35s .3s backwards }
+@keyframes stamp { from { scale: 3; opacity: 0 } }
+
 /* On a phone, what the court says has to stay close to the garden. */
 @media (max-width: 859px) {
-  .picture { display: none }
+  .picture:not(:has(.stamp)) { display: none }
 }

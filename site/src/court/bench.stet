@@ -3,9 +3,10 @@ import ../art/courtroom { Courtroom }
 import ../play/moods { goat_mood, pig_mood }
 import ../play/trial { Trial }
 import ../rules/evidence { Objection }
-import ../words/rulings { explain_objection }
+import ../rules/plots { patch_of }
+import ../words/rulings { announce, explain_objection, list_miscounts, verdict_name }
 
-pub view Bench(edit trial: Trial, lesson: Str) {
+pub view Bench(edit trial: Trial, lesson: Str, epilogue: Str) {
   objections = @trial.objections()
 
   <section class="bench" aria-label="The court">
@@ -15,9 +16,20 @@ pub view Bench(edit trial: Trial, lesson: Str) {
         goat={goat_mood(@trial)}
         is_stern={not objections.is_empty()}
       />
+      if @trial.verdict() is some(verdict) {
+        <span class="stamp stamp-{verdict.name}" aria-hidden="true">{verdict_name(verdict)}</span>
+      }
     </div>
     <div class="speech" role="status">
-      if not objections.is_empty() {
+      if @trial.verdict() is some(verdict) {
+        <h2 class="verdict">{announce(verdict)}</h2>
+        <p>{epilogue}</p>
+        <p class="miscounts muted">
+          {list_miscounts(@trial.case.evidence, patch_of(@trial.notes.shading))}
+        </p>
+      } else if @trial.ruling is some(:overruled(objection)) {
+        <Overruling objection={objection} undecided={@trial.notes.undecided_count()}/>
+      } else if not objections.is_empty() {
         <Objections objections={objections}/>
       } else {
         <p>{lesson}</p>
@@ -29,4 +41,14 @@ pub view Bench(edit trial: Trial, lesson: Str) {
 view Objections(objections: [Objection]) {
   <h2 class="objecting">"Objection!"</h2>
   for at, objection in objections key at { <p class="objection">{explain_objection(objection)}</p> }
+}
+
+view Overruling(objection: Objection, undecided: Int) {
+  <h2 class="objecting">"Overruled!"</h2>
+  <p>{explain_objection(objection)}</p>
+  if undecided > 0 {
+    <p class="muted">
+      "The court took your {undecided.with_noun("undecided plot", "undecided plots")} as spared."
+    </p>
+  }
 }

@@ -44,6 +44,7 @@ view MarkButton(witness: Witness, mark: Mark, edit trial: Trial, children: view(
   <button
     class="small choice-{mark.name}"
     aria-pressed={is_set}
+    disabled={@trial.is_over()}
     on.click={@trial.mark(witness, if is_set { :unmarked } else { mark })}
   >
     children()

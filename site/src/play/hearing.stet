@@ -1,6 +1,7 @@
 // The screen on which one case is played.
 import ../board/board { Board }
 import ../court/bench { Bench }
+import ../court/motions { Motions }
 import ../court/roll { Roll }
 import ../court/stand { Stand }
 import ../rules/case { Case }
@@ -9,7 +10,7 @@ import ./attention { Attention }
 import ./toolbar { Toolbar }
 import ./trial { Trial }
 
-pub view Hearing(case: Case, title: Str, charge: Str, lesson: Str) {
+pub view Hearing(case: Case, title: Str, charge: Str, lesson: Str, epilogue: Str) {
   var trial = Trial(case)
   var attention = Attention {}
   var brush = Shade.trampled
@@ -24,7 +25,8 @@ pub view Hearing(case: Case, title: Str, charge: Str, lesson: Str) {
       <Toolbar trial={edit @trial} brush={edit @brush}/>
     </div>
     <div class="proceedings">
-      <Bench trial={edit @trial} lesson={lesson}/>
+      <Motions trial={edit @trial}/>
+      <Bench trial={edit @trial} lesson={lesson} epilogue={epilogue}/>
       <Stand witness={@attention.called} trial={edit @trial}/>
       <Roll trial={edit @trial} attention={edit @attention}/>
     </div>

@@ -1,4 +1,4 @@
-// An animal worries when the shading reaches its gate.
+// An animal worries when the shading reaches its gate, and is glad once it's cleared.
 import ../art/animals { Mood }
 import ../rules/plots { Plot }
 import ./trial { Trial }
@@ -10,5 +10,11 @@ pub fn goat_mood(trial: Trial) -> Mood {
 }
 
 fn mood_behind(gate: Plot, trial: Trial) -> Mood {
-  if trial.notes.shading[gate] == :trampled { :worried } else { :calm }
+  if trial.notes.shading[gate] == :trampled {
+    :worried
+  } else if trial.is_over() {
+    :glad
+  } else {
+    :calm
+  }
 }

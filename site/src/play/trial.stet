@@ -1,9 +1,9 @@
 // A case that's being played. Every change that the player makes goes through here.
 import extra/undo
 import ../rules/case { Case }
-import ../rules/evidence { Objection }
-import ../rules/notes { Mark, Notes }
-import ../rules/plots { Plot, Shade, Spot, spot_of }
+import ../rules/evidence { Objection, Ruling, Verdict, is_solution }
+import ../rules/notes { Mark, Notes, true_mark }
+import ../rules/plots { Plot, Shade, Spot, patch_of, shading_of, spot_of }
 import ../rules/witness { Witness }
 
 // A drag of the brush. It only changes plots that are as its first plot was, so a sweep along a row
@@ -13,21 +13,39 @@ data Stroke { from: Shade, to: Shade, last: Plot }
 pub type Trial {
   pub readonly case: Case,
   pub readonly notes: Notes,
+  pub readonly ruling: Ruling? = none,
   history: undo.History<Notes>,
   stroke: Stroke? = none,
 }
+  // For as long as there's a verdict, it follows from the patch that's shaded.
+  claim if @ruling is some(:verdict(verdict)) {
+    is_solution(@case.evidence, patch_of(@notes.shading))
+      and (verdict == :guilty) == (@notes.shading[@case.evidence.garden.sty_gate()] == :trampled)
+  }
+  claim @ruling is none or @stroke is none
 
 pub fn Trial.new(take case: Case) -> Trial {
   notes = Notes.blank(case.evidence.garden)
   Trial { case, notes, history: undo.History<Notes>.new() }
 }
 
+pub fn Trial.verdict(self) -> Verdict? {
+  if @ruling is some(:verdict(verdict)) { verdict } else { none }
+}
+
+pub fn Trial.is_over(self) -> Bool { @verdict() is not none }
+
+pub fn Trial.is_ready(self) -> Bool { @notes.undecided_count() == 0 and @objections().is_empty() }
+
 pub fn Trial.can_undo(self) -> Bool { @history.can_undo() }
 pub fn Trial.can_redo(self) -> Bool { @history.can_redo() }
 pub fn Trial.is_blank(self) -> Bool { @notes == Notes.blank(@case.evidence.garden) }
 
 // Marks are only the player's notes, so they never give rise to an objection.
-pub fn Trial.objections(self) -> List<Objection> { @case.evidence.objections(@notes.shading) }
+pub fn Trial.objections(self) -> List<Objection> {
+  if @ruling is some(:overruled(objection)) { return [objection] }
+  @case.evidence.objections(@notes.shading)
+}
 
 // Makes one change that can be undone.
 fn Trial.revise(edit self, take notes: Notes) {
@@ -37,6 +55,7 @@ fn Trial.revise(edit self, take notes: Notes) {
 }
 
 fn Trial.show(edit self, take notes: Notes) {
+  @ruling = none
   @notes = notes
   @stroke = none
 }
@@ -44,10 +63,11 @@ fn Trial.show(edit self, take notes: Notes) {
 // Beginning on a plot that already has the brush's shade rubs it out.
 pub fn Trial.begin_stroke(edit self, plot: Plot, brush: Shade) {
   @stroke = none
-  if not @case.evidence.garden.is_bed(plot) { return }
+  if @is_over() or not @case.evidence.garden.is_bed(plot) { return }
   from = @notes.shading[plot]
   to = if from == brush { Shade.undecided } else { brush }
-  @revise(@notes.after(:shade([plot], to)))
+  @history.record(@notes)
+  @show(@notes.after(:shade([plot], to)))
   @stroke = Stroke { from, to, last: plot }
 }
 
@@ -74,7 +94,7 @@ fn lies_on_line(spot: Spot, from: Spot, to: Spot) -> Bool {
 pub fn Trial.end_stroke(edit self) { @stroke = none }
 
 pub fn Trial.mark(edit self, witness: Witness, mark: Mark) {
-  @revise(@notes.after(:mark([witness], mark)))
+  if not @is_over() { @revise(@notes.after(:mark([witness], mark))) }
 }
 
 pub fn Trial.undo(edit self) {
@@ -88,3 +108,23 @@ pub fn Trial.redo(edit self) {
 }
 
 pub fn Trial.start_over(edit self) { @revise(Notes.blank(@case.evidence.garden)) }
+
+// Puts the shaded patch to the court. A verdict fills in the remaining plots and every mark.
+pub fn Trial.rest(edit self) {
+  claim @is_over() == is_solution(@case.evidence, patch_of(old @notes.shading))
+
+  patch = patch_of(@notes.shading)
+  ruling = @case.evidence.rule_on(patch)
+  var notes = @notes
+  if ruling is :verdict(_) {
+    for witness in @case.evidence.witnesses() {
+      notes.marks[witness.who] = true_mark(witness, patch)
+    }
+
+    notes.shading = shading_of(patch)
+    @history.clear()
+  }
+
+  @show(notes)
+  @ruling = ruling
+}

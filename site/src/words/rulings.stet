@@ -1,6 +1,6 @@
 // What the judge says.
-import ../rules/evidence { Objection }
-import ../rules/plots { plot_name }
+import ../rules/evidence { Evidence, Objection, Verdict }
+import ../rules/plots { Patch, plot_name }
 import ./village { first_name, full_name, kin_of }
 
 pub fn explain_objection(objection: Objection) -> Text {
@@ -15,4 +15,18 @@ pub fn explain_objection(objection: Objection) -> Text {
     :both_gates => "The patch can’t reach both the sty and the shed."
     :no_gate => "The patch has to reach the sty or the shed."
   }
+}
+
+pub table verdict_name(verdict: Verdict) -> Str {
+  :guilty     => "Guilty"
+  :not_guilty => "Not guilty"
+}
+
+pub fn announce(verdict: Verdict) -> Text {
+  "{verdict_name(verdict)}! The trail leads to the {if verdict == :guilty { "sty" } else { "goat shed" }}."
+}
+
+pub fn list_miscounts(evidence: Evidence, patch: Patch) -> Text {
+  mistaken = evidence.witnesses().filter(it => not it.is_right(patch))
+  mistaken.map(it => "{first_name(it)} said {it.count} for {it.true_count(patch)}").join(", ") + "."
 }

@@ -1,0 +1,1 @@
+.motions { display: grid; grid-auto-flow: column; grid-auto-columns: 1fr; gap: .5rem }

@@ -1,0 +1,54 @@
+import test_tabs { css, open_tab }
+import ./player { first_answer, spared, trample, trampled, witness }
+
+with test_tabs
+
+test "the right patch clears the pig, and shows who miscounted whatever the marks said" {
+  tab = open_tab("/")
+  tab.click(witness("Ada"))
+  tab.click("Reliable")
+  trample(tab, first_answer)
+  expect tab.count(css(".verdict")) == 0
+  tab.click("Rest your case")
+
+  expect tab.texts(css(".verdict")) == ["Not guilty! The trail leads to the goat shed."]
+  expect tab.texts(css(".miscounts"))
+    == ["Ada said 1 for 2, Bess said 0 for 1, Clara said 5 for 4."]
+  expect tab.texts(css(".board .mark-mistaken .count")) == ["1", "0", "5"]
+  expect spared(tab) == "A1 B1 D1 A2 B2 A3 A4 B4 D4"
+  expect tab.count(css(".board .pig-glad")) == 1 and tab.count(css(".board .goat-worried")) == 1
+
+  // The prints begin on D2, heading west from the shed.
+  expect tab.count(css(".hoofprints > g")) == 6
+  expect tab.attribute(css(".hoofprints > g:first-child"), "transform")
+    == "translate(350 150) rotate(270)"
+}
+
+test "a wrong patch is overruled with a reason, which goes at the next change" {
+  tab = open_tab("/")
+  trample(tab, "C1 C2 C3 C4 D2")
+  tab.click("Rest your case")
+  expect tab.is_visible("Overruled!") and tab.count(css(".verdict")) == 0
+  expect tab.texts(css(".speech p")) == [
+    "Clara and Cyril Cobb can’t both have miscounted.",
+    "The court took your 10 undecided plots as spared.",
+  ]
+  expect tab.texts(css(".board .disputed .count")) == ["5", "2"]
+  trample(tab, "D3")
+  expect not tab.is_visible("Overruled!")
+}
+
+test "a closed case can't be changed until it's started over" {
+  tab = open_tab("/")
+  trample(tab, first_answer)
+  tab.click("Rest your case")
+  trample(tab, "A1 C1")
+  tab.click(witness("Ada"))
+  tab.click(witness("Ada"))
+  expect trampled(tab) == first_answer and tab.is_disabled("Undo") and tab.is_disabled("Reliable")
+  expect tab.name_of(witness("Ada")) == "Ada Appleby says 1, mistaken"
+
+  tab.click("Start over")
+  trample(tab, "A1")
+  expect trampled(tab) == "A1" and tab.count(css(".verdict")) == 0
+}
