@@ -2,7 +2,7 @@
 import ../rules/plots { Plot }
 import ./layout { move_to, plot_center }
 
-pub type Purpose = seen | disputed
+pub type Purpose = seen | disputed | hinted
 
 pub view Highlight(plots: [Plot], purpose: Purpose) {
   <g class="highlight highlight-{purpose.name}">

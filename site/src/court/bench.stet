@@ -5,6 +5,7 @@ import ../play/trial { Trial }
 import ../rules/evidence { Objection }
 import ../rules/plots { patch_of }
 import ../words/rulings { announce, explain_objection, list_miscounts, verdict_name }
+import ./advice { Advice }
 
 pub view Bench(edit trial: Trial, lesson: Str, epilogue: Str) {
   objections = @trial.objections()
@@ -27,6 +28,9 @@ pub view Bench(edit trial: Trial, lesson: Str, epilogue: Str) {
         <p class="miscounts muted">
           {list_miscounts(@trial.case.evidence, patch_of(@trial.notes.shading))}
         </p>
+      } else if @trial.hint is some(hint) {
+        <h2 class="advising">"The clerk whispers"</h2>
+        <Advice hint={hint}/>
       } else if @trial.ruling is some(:overruled(objection)) {
         <Overruling objection={objection} undecided={@trial.notes.undecided_count()}/>
       } else if not objections.is_empty() {

@@ -5,6 +5,7 @@ import ../rules/evidence { Objection, Ruling, Verdict, is_solution }
 import ../rules/notes { Mark, Notes, true_mark }
 import ../rules/plots { Plot, Shade, Spot, patch_of, shading_of, spot_of }
 import ../rules/witness { Witness }
+import ./hint { Hint, hint_for }
 
 // A drag of the brush. It only changes plots that are as its first plot was, so a sweep along a row
 // leaves earlier work alone.
@@ -14,6 +15,8 @@ pub type Trial {
   pub readonly case: Case,
   pub readonly notes: Notes,
   pub readonly ruling: Ruling? = none,
+  pub readonly hint: Hint? = none,
+  pub readonly has_had_hint: Bool = false,
   history: undo.History<Notes>,
   stroke: Stroke? = none,
 }
@@ -56,6 +59,7 @@ fn Trial.revise(edit self, take notes: Notes) {
 
 fn Trial.show(edit self, take notes: Notes) {
   @ruling = none
+  @hint = none
   @notes = notes
   @stroke = none
 }
@@ -108,6 +112,19 @@ pub fn Trial.redo(edit self) {
 }
 
 pub fn Trial.start_over(edit self) { @revise(Notes.blank(@case.evidence.garden)) }
+
+pub fn Trial.ask_for_hint(edit self) {
+  if @is_over() { return }
+  @stroke = none
+  @hint = hint_for(@case, @notes)
+  @has_had_hint = true
+}
+
+pub fn Trial.can_follow_hint(self) -> Bool { @hint is some(hint) and hint.move() is not none }
+
+pub fn Trial.follow_hint(edit self) {
+  if @hint is some(hint) and hint.move() is some(move) { @revise(@notes.after(move)) }
+}
 
 // Puts the shaded patch to the court. A verdict fills in the remaining plots and every mark.
 pub fn Trial.rest(edit self) {

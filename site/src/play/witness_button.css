@@ -17,4 +17,5 @@
 .witness:focus-visible { outline: 3px solid #1d5fa8; outline-offset: 2px }
 
 .disputed { background-color: #ffc9c0; box-shadow: 0 0 0 3px #d92d20; animation: shake .3s }
+.hinted { background-color: #d3e7ff; box-shadow: 0 0 0 3px #2277e0 }
 @keyframes shake { 25% { rotate: -7deg } 75% { rotate: 7deg } }

@@ -30,6 +30,7 @@ pub view WitnessButton(witness: Witness, edit trial: Trial, edit attention: Atte
     class.kin={@attention.witness().map(family_of) == family_of(witness)}
     class.watching={@attention.plot is some(plot) and witness.sees.has(plot)}
     class.disputed={@trial.objections().any(it => it.is_against(witness))}
+    class.hinted={@trial.hint is some(hint) and hint.concerns(witness)}
     aria-label="{full_name(witness)} says {witness.count}, {mark.name}"
     on.click={press()}
     on.pointerenter={if not event.touch { @attention.pointed = witness }}

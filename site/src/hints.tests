@@ -1,0 +1,47 @@
+import test_tabs { BrowserTab, css, open_tab }
+import ./player { first_answer, highlighted, trample, trampled, witness }
+
+with test_tabs
+
+fn follow_hint(tab: BrowserTab) -> Text {
+  tab.click("Ask for a hint")
+  advice = tab.texts(css(".advice")).join("")
+  tab.click("Follow the hint")
+  advice
+}
+
+test "the clerk explains each step, and the steps solve the case" {
+  tab = open_tab("/")
+  expect follow_hint(tab) == "Clara Cobb says 5, but can see only 4 plots. So Clara is mistaken."
+  expect follow_hint(tab) == "Clara has made the Cobbs’ one mistake. So Cyril is reliable."
+  expect follow_hint(tab)
+    == "Clara Cobb’s 5 is off by one, and only 4 is possible. That takes every plot left in view. So C4, C3, C2 and C1 are trampled."
+  expect follow_hint(tab)
+    == "Bess Bramble says 0, but the view already has 1 trampled. So Bess is mistaken."
+  while tab.count(css(".bed-undecided")) > 0 { _ = follow_hint(tab) }
+  expect trampled(tab) == first_answer
+
+  tab.click("Ask for a hint")
+  expect tab.texts(css(".advice")) == ["There’s nothing left to find. Rest your case."]
+}
+
+test "the clerk points out a wrong plot, and then a wrong mark" {
+  tab = open_tab("/")
+  tab.click(witness("Bert"))
+  tab.click("Mistaken")
+  trample(tab, "C1 B2")
+  tab.click("Ask for a hint")
+  expect highlighted(tab, "hinted") == "B2"
+  tab.click("Follow the hint")
+  expect trampled(tab) == "C1"
+  expect follow_hint(tab) == "I’d look again at your mark on Bert Bramble."
+  expect tab.name_of(witness("Bert")) == "Bert Bramble says 1, unmarked"
+}
+
+test "a hint changes nothing by itself, and goes once it's out of date" {
+  tab = open_tab("/")
+  tab.click("Ask for a hint")
+  expect tab.is_disabled("Undo") and tab.texts(css(".board .hinted")) == ["5"]
+  trample(tab, "A1")
+  expect tab.count(css(".advice, .hinted")) == 0
+}
