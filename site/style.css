@@ -7,7 +7,7 @@
   --paper: light-dark(#f6eedb, #211b16);
   --sheet: light-dark(#fffcf2, #2e261f);
   --rule: light-dark(#dccca8, #4d4034);
-  --secondary: light-dark(#ebdfc2, #43382d);
+  --secondary: light-dark(#f3e9d0, #332b23);
   --alarm: light-dark(#b3261e, #ff9a8d);
   --relief: light-dark(#23753a, #8fd69b);
   --advice: light-dark(#1d5fa8, #92c2f7);

@@ -1,7 +1,45 @@
-import test_tabs { css, open_tab }
+import test_tabs { css, open_tab, wait }
+import ./player { first_answer, trample, trampled }
 
-test "the first case is drawn with its beds, its tree and its witnesses' counts" with test_tabs {
+with test_tabs
+
+test "the first case is drawn with its beds, its tree and its witnesses' counts" {
   tab = open_tab("/")
   expect tab.count(css(".bed")) == 15 and tab.count(css(".tree")) == 1
   expect tab.texts(css(".board .count")) == ["1", "0", "0", "1", "5", "2"]
+}
+
+test "a verdict leads to the next case, which starts afresh and convicts the pig" {
+  tab = open_tab("/")
+  trample(tab, first_answer)
+  tab.click("Rest your case")
+  tab.click("Next case")
+  expect tab.texts(css("h1")) == ["2. A Matter of Coleslaw"] and trampled(tab) == ""
+
+  trample(tab, "C1 C2 D2 B3 C3 D3 C4")
+  tab.double_click("Rest your case")
+  expect tab.texts(css(".verdict")) == ["Guilty! The trail leads to the sty."]
+}
+
+test "a new case is made from its address, and can be played to a verdict" {
+  tab = open_tab("/?case=assizes-7")
+  expect tab.is_visible("Rounding up the witnesses…")
+  wait(1s)
+  expect tab.texts(css("h1")) == ["The Assizes, No. 7"] and tab.count(css(".board .witness")) == 17
+
+  var cross_examinations = 0
+  while tab.count(css(".bed-undecided")) > 0 {
+    tab.click("Ask for a hint")
+    if tab.has_text(css(".advice"), "Suppose that") { cross_examinations += 1 }
+    tab.click("Follow the hint")
+  }
+
+  tab.click("Rest your case")
+  expect cross_examinations == 2 and tab.count(css(".verdict")) == 1
+}
+
+test "an address that names no case offers a way on" {
+  tab = open_tab("/?case=99")
+  tab.click("Go to the first one.")
+  expect tab.texts(css("h1")) == ["1. The Vicar’s Savoys"]
 }

@@ -1,19 +1,33 @@
 // What the player can ask of the court.
 import icons { Icon }
+import ../cases/docket { Docket }
 import ../play/trial { Trial }
 
-pub view Motions(edit trial: Trial) {
+// The link to the next case takes the hint's place, so that pressing "Rest your case" twice can't
+// skip the verdict.
+pub view Motions(edit trial: Trial, next: Docket) {
+  fn use_hint() {
+    if @trial.can_follow_hint() { @trial.follow_hint() } else { @trial.ask_for_hint() }
+  }
+
   <div class="motions">
     <button
+      class.primary={@trial.is_ready() and not @trial.is_over()}
       disabled={@trial.is_over()}
-      on.click={if @trial.can_follow_hint() { @trial.follow_hint() } else { @trial.ask_for_hint() }}
+      on.click={@trial.rest()}
     >
-      <Icon name={icons.lightbulb}/>
-      if @trial.can_follow_hint() { "Follow the hint" } else { "Ask for a hint" }
-    </button>
-    <button class.primary={@trial.is_ready()} disabled={@trial.is_over()} on.click={@trial.rest()}>
       <Icon name={icons.gavel}/>
       "Rest your case"
     </button>
+    if @trial.is_over() {
+      <a class="button primary" href="?case={next.id()}">
+        "Next case" <Icon name={icons.arrow_right}/>
+      </a>
+    } else {
+      <button on.click={use_hint()}>
+        <Icon name={icons.lightbulb}/>
+        if @trial.can_follow_hint() { "Follow the hint" } else { "Ask for a hint" }
+      </button>
+    }
   </div>
 }

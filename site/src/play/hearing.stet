@@ -4,29 +4,29 @@ import ../court/bench { Bench }
 import ../court/motions { Motions }
 import ../court/roll { Roll }
 import ../court/stand { Stand }
-import ../rules/case { Case }
+import ../cases/docket { Brief, Docket }
 import ../rules/plots { Shade }
 import ./attention { Attention }
 import ./toolbar { Toolbar }
 import ./trial { Trial }
 
-pub view Hearing(case: Case, title: Str, charge: Str, lesson: Str, epilogue: Str) {
-  var trial = Trial(case)
+pub view Hearing(docket: Docket, brief: Brief) {
+  var trial = Trial(brief.case)
   var attention = Attention {}
   var brush = Shade.trampled
 
   <main class="hearing">
     <hgroup>
-      <h1>{title}</h1>
-      <p>{charge}</p>
+      <h1>{brief.title}</h1>
+      <p>{brief.charge}</p>
     </hgroup>
     <div class="exhibit">
       <Board trial={edit @trial} attention={edit @attention} brush={@brush}/>
       <Toolbar trial={edit @trial} brush={edit @brush}/>
     </div>
     <div class="proceedings">
-      <Motions trial={edit @trial}/>
-      <Bench trial={edit @trial} lesson={lesson} epilogue={epilogue}/>
+      <Motions trial={edit @trial} next={docket.next()}/>
+      <Bench trial={edit @trial} lesson={brief.lesson} epilogue={brief.epilogue}/>
       <Stand witness={@attention.called} trial={edit @trial}/>
       <Roll trial={edit @trial} attention={edit @attention}/>
     </div>

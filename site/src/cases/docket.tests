@@ -1,0 +1,29 @@
+fn after(id: Str) -> Text? { (try Docket.from_id(id)).next().id() }
+
+test "an id reads back as it was written" {
+  id = each("1", "12", "petty-1", "high-999999", "2027-01-08")
+  expect Docket.from_id(id).map(it => it.id()) == id
+}
+
+test "an id that names no case is refused" {
+  expect Docket.from_id(each("", "0", "13", "-1", "low-3", "high-0", "high-1000000", "2027-02-30"))
+    is none
+}
+
+test "there's always a next case" {
+  expect after("1") == "2"
+  expect after("12") == "high-1"
+  expect after("petty-999999") == "petty-1"
+  expect after("2027-01-08") == "assizes-270129"
+}
+
+test "a case that's said to open with a count that's too high does" {
+  brief = Docket.sitting(each(Court.petty, Court.quarter), each(1..=10)).brief()
+  expect brief.lesson.contains("counts more than they can see")
+  expect brief.case.evidence.witnesses().count(it => it.count > it.sees.size) == 1
+}
+
+test "the daily cases get harder from Monday to Sunday" {
+  week = List.filled_by(7, day => court_on(time.Date { year: 2027, month: 1, day: 4 + day }).name)
+  expect week.join(" ") == "petty petty quarter quarter assizes assizes high"
+}
