@@ -5,10 +5,18 @@ import widgets/tooltips
 import ./art/animals { Pig }
 import ./cases/docket { Brief, Docket }
 import ./play/hearing { Hearing }
+import ./play/saves
 
 const config = site.Config { base: "./" }
 
-live docket = Docket.from_id(router.query("case") else "1")
+live docket = Docket.from_id(router.query("case") else saves.archive.case_to_resume().id())
+
+// The address always names the case, so that it can be shared, and a win doesn't move it on.
+task name_the_case {
+  run while router.query("case") is none
+
+  if @docket is some(docket) { router.replace("?case={docket.id()}") }
+}
 
 view Page() {
   <header class="masthead">

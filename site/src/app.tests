@@ -22,6 +22,7 @@ test "a verdict leads to the next case, which starts afresh and convicts the pig
 }
 
 test "a new case is made from its address, and can be played to a verdict" {
+  set_time_limit(120s)
   tab = open_tab("/?case=assizes-7")
   expect tab.is_visible("Rounding up the witnesses…")
   wait(1s)

@@ -7,13 +7,29 @@ import ../court/stand { Stand }
 import ../cases/docket { Brief, Docket }
 import ../rules/plots { Shade }
 import ./attention { Attention }
+import ./saves
 import ./toolbar { Toolbar }
 import ./trial { Trial }
 
 pub view Hearing(docket: Docket, brief: Brief) {
-  var trial = Trial(brief.case)
+  var trial = saved_trial(docket, brief)
   var attention = Attention {}
   var brush = Shade.trampled
+
+  live progress = @trial.progress()
+
+  task save_progress {
+    restart on @progress
+
+    if @progress != saved_trial(docket, brief).progress() { saves.save(docket, @progress) }
+  }
+
+  task follow_other_tabs {
+    restart on saves.outside_changes
+
+    saved = saved_trial(docket, brief)
+    if saved.progress() != @progress { @trial = saved }
+  }
 
   <main class="hearing">
     <hgroup>
@@ -31,4 +47,8 @@ pub view Hearing(docket: Docket, brief: Brief) {
       <Roll trial={edit @trial} attention={edit @attention}/>
     </div>
   </main>
+}
+
+fn saved_trial(docket: Docket, brief: Brief) -> Trial {
+  Trial.resume(brief.case, saves.progress_on(docket))
 }

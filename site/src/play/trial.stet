@@ -5,6 +5,7 @@ import ../rules/evidence { Objection, Ruling, Verdict, is_solution }
 import ../rules/notes { Mark, Notes, true_mark }
 import ../rules/plots { Plot, Shade, Spot, patch_of, shading_of, spot_of }
 import ../rules/witness { Witness }
+import ./archive { Progress }
 import ./hint { Hint, hint_for }
 
 // A drag of the brush. It only changes plots that are as its first plot was, so a sweep along a row
@@ -30,6 +31,22 @@ pub type Trial {
 pub fn Trial.new(take case: Case) -> Trial {
   notes = Notes.blank(case.evidence.garden)
   Trial { case, notes, history: undo.History<Notes>.new() }
+}
+
+// Saved progress may have been edited, so only its beds are read, and its verdict is heard again.
+pub fn Trial.resume(take case: Case, progress: Progress?) -> Trial {
+  var trial = Trial(case)
+  saved = progress else return trial
+  var notes = Notes { ..trial.notes, marks: saved.notes.marks }
+  for plot in trial.case.evidence.garden.beds() { notes.shading[plot] = saved.notes.shading[plot] }
+  trial.show(notes)
+  trial.has_had_hint = saved.has_had_hint
+  if saved.verdict is not none { trial.rest() }
+  trial
+}
+
+pub fn Trial.progress(self) -> Progress {
+  Progress { notes: @notes, has_had_hint: @has_had_hint, verdict: @verdict() }
 }
 
 pub fn Trial.verdict(self) -> Verdict? {

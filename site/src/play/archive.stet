@@ -1,0 +1,53 @@
+// What's remembered of each case that the player has worked on.
+import json { Json }
+import ../cases/casebook { chapters }
+import ../cases/docket { Docket }
+import ../rules/evidence { Verdict }
+import ../rules/notes { Notes }
+
+// The casebook's files are kept for good, along with this many of the latest others.
+const max_other_files = 50
+
+pub data Progress { notes: Notes, has_had_hint: Bool, verdict: Verdict? }
+
+// The first time that a case was closed. Starting it over doesn't take that away.
+pub data Win { verdict: Verdict, was_unaided: Bool }
+
+pub data CaseFile { id: Text, progress: Progress, win: Win? }
+
+// The file that was changed most recently is last.
+pub data Archive { files: List<CaseFile> = [] }
+Archive is Json
+
+pub fn Archive.file(self, docket: Docket) -> CaseFile? {
+  @files.first_where(it => it.id == docket.id())
+}
+
+pub fn Archive.win(self, docket: Docket) -> Win? { (try @file(docket)).win }
+
+pub fn Archive.record(edit self, docket: Docket, progress: Progress) {
+  id = docket.id()
+  win = @win(docket)
+    else progress.verdict.map(verdict => Win { verdict, was_unaided: not progress.has_had_hint })
+  @files.retain(it => it.id != id)
+  @files.push(CaseFile { id, progress, win })
+
+  if @files.count(is_outside_casebook) > max_other_files
+      and @files.find_where(is_outside_casebook) is some(oldest) {
+    _ = @files.remove(oldest)
+  }
+}
+
+fn is_outside_casebook(file: CaseFile) -> Bool { Docket.from_id(file.id) is not some(:chapter(_)) }
+
+// The case that the player was last working on, or else the first in the casebook that isn't won.
+pub fn Archive.case_to_resume(self) -> Docket {
+  last = @files.last() else return :chapter(1)
+  docket = Docket.from_id(last.id) else return :chapter(1)
+  if last.progress.verdict is none { return docket }
+  for number in 1..=chapters.size {
+    if @win(:chapter(number)) is none { return :chapter(number) }
+  }
+
+  docket.next()
+}

@@ -1,0 +1,64 @@
+import test_tabs { css, open_tab }
+import ./player { first_answer, spare, spared, trample, trampled, witness }
+
+with test_tabs
+
+const key = "pigs-day-in-court"
+
+test "each case keeps its own shading and marks, and the page opens on the latest" {
+  tab = open_tab("/")
+  trample(tab, "A1")
+  tab.visit("/?case=3")
+  trample(tab, "E5")
+  spare(tab, "A2")
+  tab.click(witness("Dot"))
+  tab.click("Mistaken")
+
+  // Only looking at a case doesn't make it the latest.
+  tab.visit("/?case=1")
+  expect trampled(tab) == "A1"
+  tab.visit("/?case=4")
+  tab.visit("/")
+  expect trampled(tab) == "E5" and spared(tab) == "A2"
+  expect tab.name_of(witness("Dot")) == "Dot Dimmock says 1, mistaken"
+}
+
+test "a verdict outlasts a reload, but only if the saved patch earns it" {
+  tab = open_tab("/")
+  trample(tab, first_answer)
+  tab.click("Rest your case")
+  tab.reload()
+  expect tab.texts(css(".verdict")) == ["Not guilty! The trail leads to the goat shed."]
+
+  saved = tab.stored(:local, key) else panic("nothing was saved")
+  tab.store(:local, key, saved.replace("spared", "trampled"))
+  tab.reload()
+  expect tab.count(css(".verdict")) == 0 and tab.count(css(".bed-trampled")) == 15
+}
+
+test "two tabs on one case keep each other's work" {
+  (first, second) = (open_tab("/"), open_tab("/"))
+  trample(first, "A1")
+  trample(second, "B1")
+  trample(first, "C1")
+  first.click("Undo")
+  expect trampled(first) == "A1 B1" and trampled(second) == "A1 B1" and first.is_disabled("Undo")
+}
+
+test "a tab on another case doesn't disturb this one" {
+  (first, second) = (open_tab("/?case=1"), open_tab("/?case=2"))
+  trample(first, "A1")
+  trample(second, "B1")
+  expect trampled(first) == "A1" and first.is_enabled("Undo")
+  first.reload()
+  expect trampled(first) == "A1"
+}
+
+test "the game can be played when storage is garbled or full" {
+  tab = open_tab("/")
+  tab.store(:local, key, "nonsense")
+  tab.reload()
+  tab.set_storage_full(true)
+  trample(tab, "A1 B1")
+  expect trampled(tab) == "A1 B1"
+}
