@@ -4,6 +4,7 @@ import worker
 import widgets/tooltips
 import ./art/animals { Pig }
 import ./cases/docket { Brief, Docket }
+import ./masthead { Masthead }
 import ./play/hearing { Hearing }
 import ./play/saves
 
@@ -19,10 +20,6 @@ task name_the_case {
 }
 
 view Page() {
-  <header class="masthead">
-    <svg viewBox="-46 -44 92 80" aria-hidden="true"><Pig mood={:calm}/></svg>
-    <b>"The Pig’s Day in Court"</b>
-  </header>
   if @docket is some(docket) {
     <Sitting key={docket.id()} docket={docket}/>
   } else {
@@ -51,6 +48,7 @@ view Sitting(docket: Docket) {
 }
 
 view Recess(children: view()) {
+  <Masthead current={@docket}/>
   <main class="recess">
     <svg viewBox="-46 -44 92 80" aria-hidden="true"><Pig mood={:worried}/></svg>
     <p role="status">children()</p>

@@ -7,7 +7,6 @@ import ./layout { path_width, percent }
 // `pointed` is the plot that's under the mouse or the keyboard's cursor.
 pub view PlotButtons(edit trial: Trial, brush: Shade, edit pointed: Plot?) {
   live garden = @trial.case.evidence.garden
-  live other_brush = if brush == :trampled { Shade.spared } else { Shade.trampled }
   var cursor: Plot = @garden.beds()[0]
 
   // The pointer that's drawing. Any other, such as a second finger, is ignored.
@@ -19,7 +18,7 @@ pub view PlotButtons(edit trial: Trial, brush: Shade, edit pointed: Plot?) {
     @drawing_with = event.id
     @trial.begin_stroke(
       plot,
-      if event.button == 2 or event.shift or event.ctrl { @other_brush } else { brush },
+      if event.button == 2 or event.shift or event.ctrl { brush.opposite() } else { brush },
     )
   }
 

@@ -6,10 +6,6 @@ import ../play/trial { Trial }
 // The link to the next case takes the hint's place, so that pressing "Rest your case" twice can't
 // skip the verdict.
 pub view Motions(edit trial: Trial, next: Docket) {
-  fn use_hint() {
-    if @trial.can_follow_hint() { @trial.follow_hint() } else { @trial.ask_for_hint() }
-  }
-
   <div class="motions">
     <button
       class.primary={@trial.is_ready() and not @trial.is_over()}
@@ -24,7 +20,7 @@ pub view Motions(edit trial: Trial, next: Docket) {
         "Next case" <Icon name={icons.arrow_right}/>
       </a>
     } else {
-      <button on.click={use_hint()}>
+      <button on.click={@trial.use_hint()}>
         <Icon name={icons.lightbulb}/>
         if @trial.can_follow_hint() { "Follow the hint" } else { "Ask for a hint" }
       </button>

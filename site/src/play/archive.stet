@@ -25,6 +25,10 @@ pub fn Archive.file(self, docket: Docket) -> CaseFile? {
 
 pub fn Archive.win(self, docket: Docket) -> Win? { (try @file(docket)).win }
 
+pub fn Archive.chapters_won(self) -> Int {
+  @files.count(it => it.win is not none and not is_outside_casebook(it))
+}
+
 pub fn Archive.record(edit self, docket: Docket, progress: Progress) {
   id = docket.id()
   win = @win(docket)

@@ -5,6 +5,8 @@
 h1 { margin: 0; font-size: 1.9rem; line-height: 1.15 }
 hgroup p { margin: .15rem 0 0; font: italic 1.02rem/1.3 var(--font-heading) }
 
+hgroup .primer { margin-top: .5rem; font: .92rem/1.35 var(--font-sans); color: var(--foreground) }
+
 /* On a wide screen the garden is as large as the window's height allows, with the court beside it. */
 @media (min-width: 860px) {
   .hearing {

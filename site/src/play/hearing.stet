@@ -1,12 +1,15 @@
 // The screen on which one case is played.
+import widgets/shortcuts
 import ../board/board { Board }
 import ../court/bench { Bench }
 import ../court/motions { Motions }
 import ../court/roll { Roll }
 import ../court/stand { Stand }
 import ../cases/docket { Brief, Docket }
+import ../masthead { Masthead }
 import ../rules/plots { Shade }
 import ./attention { Attention }
+import ./commands { Action, commands }
 import ./saves
 import ./toolbar { Toolbar }
 import ./trial { Trial }
@@ -15,6 +18,8 @@ pub view Hearing(docket: Docket, brief: Brief) {
   var trial = saved_trial(docket, brief)
   var attention = Attention {}
   var brush = Shade.trampled
+  var listener = shortcuts.Listener()
+  var is_newcomer = saves.archive.files.all(it => it.win is none)
 
   live progress = @trial.progress()
 
@@ -31,22 +36,43 @@ pub view Hearing(docket: Docket, brief: Brief) {
     if saved.progress() != @progress { @trial = saved }
   }
 
-  <main class="hearing">
-    <hgroup>
-      <h1>{brief.title}</h1>
-      <p>{brief.charge}</p>
-    </hgroup>
-    <div class="exhibit">
-      <Board trial={edit @trial} attention={edit @attention} brush={@brush}/>
-      <Toolbar trial={edit @trial} brush={edit @brush}/>
-    </div>
-    <div class="proceedings">
-      <Motions trial={edit @trial} next={docket.next()}/>
-      <Bench trial={edit @trial} lesson={brief.lesson} epilogue={brief.epilogue}/>
-      <Stand witness={@attention.called} trial={edit @trial}/>
-      <Roll trial={edit @trial} attention={edit @attention}/>
-    </div>
-  </main>
+  fn run(action: Action) {
+    match action {
+      :swap_brush => @brush = @brush.opposite()
+      :hint => @trial.use_hint()
+      :undo => @trial.undo()
+      :redo => @trial.redo()
+    }
+  }
+
+  <div on.keydown={if @listener.press(event, commands) is some(action) { run(action) }}>
+    <Masthead current={docket}/>
+    <main class="hearing">
+      <hgroup>
+        <h1>{brief.title}</h1>
+        <p>{brief.charge}</p>
+        if @is_newcomer { <Primer/> }
+      </hgroup>
+      <div class="exhibit">
+        <Board trial={edit @trial} attention={edit @attention} brush={@brush}/>
+        <Toolbar trial={edit @trial} brush={edit @brush}/>
+      </div>
+      <div class="proceedings">
+        <Motions trial={edit @trial} next={docket.next()}/>
+        <Bench trial={edit @trial} lesson={brief.lesson} epilogue={brief.epilogue}/>
+        <Stand witness={@attention.called} trial={edit @trial}/>
+        <Roll trial={edit @trial} attention={edit @attention}/>
+      </div>
+    </main>
+  </div>
+}
+
+view Primer() {
+  <p class="primer">
+    "Each witness counts the trampled plots in their view, but "
+    <b>"one in every household is off by exactly one."</b>
+    " Shade the single patch of damage. It reaches either the pig’s sty or the goat’s shed, and that’s the verdict."
+  </p>
 }
 
 fn saved_trial(docket: Docket, brief: Brief) -> Trial {

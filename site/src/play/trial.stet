@@ -130,7 +130,9 @@ pub fn Trial.redo(edit self) {
 
 pub fn Trial.start_over(edit self) { @revise(Notes.blank(@case.evidence.garden)) }
 
-pub fn Trial.ask_for_hint(edit self) {
+// Follows the hint that's showing, or else asks for one.
+pub fn Trial.use_hint(edit self) {
+  if @hint is some(hint) and hint.move() is some(move) { return @revise(@notes.after(move)) }
   if @is_over() { return }
   @stroke = none
   @hint = hint_for(@case, @notes)
@@ -138,10 +140,6 @@ pub fn Trial.ask_for_hint(edit self) {
 }
 
 pub fn Trial.can_follow_hint(self) -> Bool { @hint is some(hint) and hint.move() is not none }
-
-pub fn Trial.follow_hint(edit self) {
-  if @hint is some(hint) and hint.move() is some(move) { @revise(@notes.after(move)) }
-}
 
 // Puts the shaded patch to the court. A verdict fills in the remaining plots and every mark.
 pub fn Trial.rest(edit self) {

@@ -10,6 +10,14 @@ pub type Plot = Int where 0 <= it < plot_count
 pub type Shade = undecided | trampled | spared
 pub type Shading = [Shade; plot_count]
 
+pub fn Shade.opposite(self) -> Shade {
+  match self {
+    :undecided => :undecided
+    :trampled => :spared
+    :spared => :trampled
+  }
+}
+
 // A whole account of the damage, which says of each plot whether it was trampled.
 pub type Patch = [Bool; plot_count]
 

@@ -1,0 +1,73 @@
+// The list from which a case is chosen.
+import locale
+import ../cases/casebook { chapters }
+import ../cases/court { Court }
+import ../cases/docket { CaseNumber, Docket, court_on, max_case_number }
+import ../play/saves
+import ../words/rulings { verdict_name }
+import ./frame { Frame }
+
+pub view CaseList(current: Docket?, on.close) {
+  var today = locale.local_date(Clock.now())
+  var fresh: CaseNumber = 1 + Random.below(max_case_number)
+  live closed = saves.archive.chapters_won()
+
+  <Frame title="The Casebook" on.close={on.close()}>
+    <p class="muted closed">
+      "{@closed} of {chapters.size} cases closed. A ★ is for one closed without a hint."
+    </p>
+    <ul class="cases">
+      for at, chapter in chapters key at {
+        <Entry
+          docket={:chapter(at + 1)}
+          title={chapter.title}
+          detail="No. {at + 1}"
+          current={current}
+          on.choose={on.close()}
+        />
+      }
+    </ul>
+    <h3>"Fresh cases"</h3>
+    <ul class="cases">
+      if @today is some(date) {
+        <Entry
+          docket={:daily(date)}
+          title="Today’s case"
+          detail={court_on(date).summary}
+          current={current}
+          on.choose={on.close()}
+        />
+      }
+      for court in Court.all {
+        <Entry
+          docket={:sitting(court, @fresh)}
+          title={court.title}
+          detail={court.summary}
+          current={current}
+          on.choose={on.close()}
+        />
+      }
+    </ul>
+  </Frame>
+}
+
+view Entry(docket: Docket, title: Str, detail: Str, current: Docket?, on.choose) {
+  <li>
+    <a
+      href="?case={docket.id()}"
+      aria-current={if current == docket { "page" }}
+      on.click={on.choose()}
+    >
+      <b>{title}</b>
+      <small>{detail}</small>
+      if saves.archive.win(docket) is some(win) {
+        <span class="stamp stamp-{win.verdict.name}">
+          "{verdict_name(win.verdict)}"
+          if win.was_unaided { " ★" }
+        </span>
+      } else if saves.archive.file(docket) is not none {
+        <small><i>"Begun"</i></small>
+      }
+    </a>
+  </li>
+}
