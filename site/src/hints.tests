@@ -41,7 +41,7 @@ test "the clerk points out a wrong plot, and then a wrong mark" {
 test "a hint changes nothing by itself, and goes once it's out of date" {
   tab = open_tab("/")
   tab.click("Ask for a hint")
-  expect tab.is_disabled("Undo") and tab.texts(css(".board .hinted")) == ["5"]
+  expect tab.is_disabled("Undo") and tab.texts(css(".board .hinted .name")) == ["Clara"]
   trample(tab, "A1")
   expect tab.count(css(".advice, .hinted")) == 0
 }

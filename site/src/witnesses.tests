@@ -19,7 +19,7 @@ test "a witness who is called testifies, and their view stays lit while plots ar
 test "pointing at a plot picks out those who can see it" {
   tab = open_tab("/")
   tab.hover(plot("C2"))
-  expect tab.texts(css(".board .watching")) == ["1", "5"]
+  expect tab.texts(css(".board .watching .count")) == ["1", "5"]
 }
 
 test "further presses go round the marks, and the roll adds them up" {

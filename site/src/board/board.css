@@ -10,3 +10,6 @@
 
 .drawing { display: block; width: 100% }
 .post { position: absolute; translate: -50% -50% }
+
+/* The torn leaves fade, to let the hoofprints stand out. */
+.drawing:has(:global(.hoofprints)) :global(.bed-trampled .pop) { opacity: .2; transition: opacity .6s }

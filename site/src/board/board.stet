@@ -39,6 +39,8 @@ pub view Board(edit trial: Trial, edit attention: Attention, brush: Shade) {
       at = post_center(garden, witness.post)
       <div
         class="post"
+        // A name tag hangs over the hat of whoever stands below.
+        style.z-index={garden.size - witness.post.row}
         style.left="{percent(garden, at.x + path_width)}%"
         style.top="{percent(garden, at.y + path_width)}%"
         style.width="{percent(garden, 90)}%"

@@ -7,7 +7,7 @@ pub const chapters: List<Chapter> = [
   Chapter {
     title: "The Vicar’s Savoys",
     charge: "The vicar woke to find his savoys flat, and the pig looking thoughtful.",
-    lesson: "Clara Cobb swears to 5 trampled plots, but can see only 4. So she’s the Cobbs’ one mistake, and the truth is 4. Shade her whole column.",
+    lesson: "Clara Cobb is sweating. She says 5, but can see only 4 plots, so all of column C is trampled. That’s the Cobbs’ one mistake, so you can trust the other yellow hat.",
     epilogue: "The goat is found behind the vestry with a savoy on each horn. The vicar’s next sermon is on rash judgment.",
     sketch: """
       -    -    -    -    -    -

@@ -10,4 +10,5 @@ li {
 p { display: flex; justify-content: space-between; align-items: baseline; margin: 0 0 .1rem; line-height: 1.2; white-space: nowrap }
 b { font: 700 .9rem var(--font-heading) }
 small { font-size: .7rem; color: inherit }
-.members { display: grid; grid-template-columns: repeat(4, minmax(0, 2.5rem)) }
+.members { display: grid; grid-template-columns: repeat(4, minmax(0, 2.5rem)); padding-bottom: .6rem }
+.members :global(.name) { visibility: visible; top: 98%; background: none; color: inherit; font-size: .62rem }

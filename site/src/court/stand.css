@@ -12,7 +12,7 @@
 
 .vacant { grid-area: 1 / 1 / -1 / -1; place-self: center; max-width: 21rem; text-align: center; color: var(--muted-foreground) }
 .portrait { grid-row: span 3; align-self: center }
-header { display: flex; align-items: center; gap: .3rem }
+header { display: flex; flex-wrap: wrap; align-items: center; gap: .3rem }
 h2 { margin: 0 auto 0 0; font-size: 1.1rem; white-space: nowrap }
 p { margin: 0 }
 .statement { font: italic 1rem/1.2 var(--font-heading) }
@@ -21,3 +21,7 @@ p { margin: 0 }
 
 .choice-reliable[aria-pressed=true] { background: #23753a; color: #fff }
 .choice-mistaken[aria-pressed=true] { background: #33241f; color: #ffd964 }
+
+@media (max-width: 420px) {
+  .stand { grid-template-columns: 2.5rem 1fr; padding-inline: .5rem }
+}

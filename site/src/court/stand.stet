@@ -12,7 +12,8 @@ pub view Stand(witness: Witness?, edit trial: Trial) {
       <Testimony witness={speaker} trial={edit @trial}/>
     } else {
       <p class="vacant">
-        "Press a witness to hear them and light up their view. Press again to mark them reliable or mistaken."
+        "Press a witness to hear them and light up their view."
+        if not @trial.is_over() { " Press again to mark them reliable or mistaken." }
       </p>
     }
   </section>

@@ -1,4 +1,4 @@
-.hearing { display: grid; gap: .7rem 1.75rem; max-width: 40rem; margin: 0 auto; padding: 0 .5rem 1rem }
+.hearing { display: grid; grid-template-columns: minmax(0, 1fr); gap: .7rem 1.75rem; max-width: 40rem; margin: 0 auto; padding: 0 .5rem 1rem }
 
 .proceedings { display: grid; gap: .5rem }
 

@@ -19,3 +19,22 @@
 .disputed { background-color: #ffc9c0; box-shadow: 0 0 0 3px #d92d20; animation: shake .3s }
 .hinted { background-color: #d3e7ff; box-shadow: 0 0 0 3px #2277e0 }
 @keyframes shake { 25% { rotate: -7deg } 75% { rotate: 7deg } }
+
+/* A name shows whenever the court might be using it. */
+.name {
+  position: absolute;
+  left: 50%;
+  top: 89%;
+  z-index: 1;
+  translate: -50%;
+  padding: 0 .3em;
+  border-radius: .5em;
+  background: #fffdf5;
+  color: #2b1d15;
+  font-size: clamp(.55rem, 1.7vmin, .75rem);
+  line-height: 1.15;
+  visibility: hidden;
+  pointer-events: none;
+}
+
+:is(.named, .called, .disputed, .witness:hover) .name { visibility: visible }

@@ -2,7 +2,7 @@
 import ../art/people { Person }
 import ../rules/notes { Mark }
 import ../rules/witness { Witness }
-import ../words/village { family_of, full_name }
+import ../words/village { family_of, first_name, full_name }
 import ./attention { Attention }
 import ./trial { Trial }
 
@@ -31,6 +31,7 @@ pub view WitnessButton(witness: Witness, edit trial: Trial, edit attention: Atte
     class.watching={@attention.plot is some(plot) and witness.sees.has(plot)}
     class.disputed={@trial.objections().any(it => it.is_against(witness))}
     class.hinted={@trial.hint is some(hint) and hint.concerns(witness)}
+    class.named={@trial.hint is not none}
     aria-label="{full_name(witness)} says {witness.count}, {mark.name}"
     on.click={press()}
     on.pointerenter={if not event.touch { @attention.pointed = witness }}
@@ -42,5 +43,6 @@ pub view WitnessButton(witness: Witness, edit trial: Trial, edit attention: Atte
       is_sweating={mark != :mistaken and not witness.can_be_right(@trial.notes.shading)}
       is_mark_in_doubt={@trial.notes.belies_mark(witness)}
     />
+    <span class="name">{first_name(witness)}</span>
   </button>
 }
