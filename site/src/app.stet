@@ -40,7 +40,7 @@ view Sitting(docket: Docket) {
   }
 
   if @brief is some(brief) {
-    <title>"{brief.title} · The Pig’s Day in Court"</title>
+    <title>"{docket.title()} · The Pig’s Day in Court"</title>
     <Hearing docket={docket} brief={brief}/>
   } else {
     <Recess>"Rounding up the witnesses…"</Recess>

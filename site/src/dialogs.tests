@@ -42,6 +42,20 @@ test "choosing from the list opens a case, and Back returns to the last" {
   expect tab.count(css(".bed, .tree")) == 25
 }
 
+test "a fresh case that's left unfinished can be found again" {
+  tab = open_tab("/?case=petty-9")
+  wait(1s)
+  tab.click("Ask for a hint")
+  tab.click("Follow the hint")
+  tab.visit("/?case=2")
+  tab.click("Ask for a hint")
+  tab.click("Cases")
+  expect tab.texts(css(".adjourned b")) == ["Petty Sessions, No. 9"]
+  tab.click(css(".adjourned a"))
+  wait(1s)
+  expect tab.count(css(".board .mark-mistaken")) == 1
+}
+
 test "the shortcuts work with nothing focused, but not behind a dialog" {
   tab = open_tab("/")
   tab.press("b")

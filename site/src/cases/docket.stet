@@ -13,7 +13,7 @@ pub type CaseNumber = Int where 1 <= it <= max_case_number
 
 pub type Docket = chapter(ChapterNumber) | sitting(Court, CaseNumber) | daily(time.Date)
 
-pub data Brief { title: Text, charge: Text, lesson: Text, epilogue: Text, case: Case }
+pub data Brief { charge: Text, lesson: Text, epilogue: Text, case: Case }
 
 // This gives "3", "high-1234" or "2027-01-08".
 pub fn Docket.id(self) -> Text {
@@ -30,6 +30,14 @@ pub fn Docket.from_id(id: Str) -> Docket? {
   :sitting(try Court.from_name(first), try CaseNumber.of(try rest.to_int()))
 }
 
+pub fn Docket.title(self) -> Text {
+  match self {
+    :chapter(number) => "{number}. {chapters[number - 1].title}"
+    :sitting(court, number) => "{court.title}, No. {number}"
+    :daily(date) => "The Case of {date}"
+  }
+}
+
 pub fn Docket.next(self) -> Docket {
   match self {
     :chapter(number) if number < chapters.size => :chapter(number + 1)
@@ -43,12 +51,12 @@ pub fn Docket.next(self) -> Docket {
 pub fn Docket.brief(self) -> Brief {
   match self {
     :chapter(number) => {
-      Chapter { title, charge, lesson, epilogue, sketch } = chapters[number - 1]
+      Chapter { charge, lesson, epilogue, sketch, .. } = chapters[number - 1]
       case = read_sketch(sketch) else panic("a case in the casebook breaks a rule")
-      Brief { title: "{number}. {title}", charge, lesson, epilogue, case }
+      Brief { charge, lesson, epilogue, case }
     }
-    :sitting(court, number) => fresh_brief("{court.title}, No. {number}", court, number)
-    :daily(date) => fresh_brief("The Case of {date}", court_on(date), seed_on(date))
+    :sitting(court, number) => fresh_brief(court, number)
+    :daily(date) => fresh_brief(court_on(date), seed_on(date))
   }
 }
 
@@ -88,7 +96,7 @@ const acquittals: [Str] = [
   "The goat is led away, chewing the summons.",
 ]
 
-fn fresh_brief(title: Str, court: Court, seed: Int) -> Brief {
+fn fresh_brief(court: Court, seed: Int) -> Brief {
   // Without the court in the seed, two courts with gardens of one size would share their answers.
   case = generate(court.recipe(), seed * Court.all.size + Int(court))
   endings = if case.evidence.rule_on(case.damage) == :verdict(:guilty) {
@@ -98,7 +106,6 @@ fn fresh_brief(title: Str, court: Court, seed: Int) -> Brief {
   }
 
   Brief {
-    title,
     charge: "The {pick(owners, seed)}’s cabbages were flattened {pick(occasions, seed)}. As usual, the pig is blamed.",
     lesson: if court.recipe().cross_examinations > 0 {
       "Order! Expect to cross-examine: suppose that a witness is reliable, or mistaken, and see whether a rule breaks."

@@ -10,6 +10,7 @@ import ./frame { Frame }
 pub view CaseList(current: Docket?, on.close) {
   var today = locale.local_date(Clock.now())
   var fresh: CaseNumber = 1 + Random.below(max_case_number)
+  live adjourned = saves.archive.adjourned()
   live closed = saves.archive.chapters_won()
 
   <Frame title="The Casebook" on.close={on.close()}>
@@ -48,6 +49,20 @@ pub view CaseList(current: Docket?, on.close) {
         />
       }
     </ul>
+    if not @adjourned.is_empty() {
+      <h3>"Adjourned"</h3>
+      <ul class="cases adjourned">
+        for docket in @adjourned key docket.id() {
+          <Entry
+            docket={docket}
+            title={docket.title()}
+            detail=""
+            current={current}
+            on.choose={on.close()}
+          />
+        }
+      </ul>
+    }
   </Frame>
 }
 

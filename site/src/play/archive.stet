@@ -44,6 +44,12 @@ pub fn Archive.record(edit self, docket: Docket, progress: Progress) {
 
 fn is_outside_casebook(file: CaseFile) -> Bool { Docket.from_id(file.id) is not some(:chapter(_)) }
 
+// The generated cases that were begun and never won, latest first.
+pub fn Archive.adjourned(self) -> List<Docket> {
+  unfinished = @files.filter(it => it.win is none and is_outside_casebook(it))
+  unfinished.filter_map(it => Docket.from_id(it.id)).reversed()
+}
+
 // The case that the player was last working on, or else the first in the casebook that isn't won.
 pub fn Archive.case_to_resume(self) -> Docket {
   last = @files.last() else return :chapter(1)

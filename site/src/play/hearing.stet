@@ -49,7 +49,7 @@ pub view Hearing(docket: Docket, brief: Brief) {
     <Masthead current={docket}/>
     <main class="hearing">
       <hgroup>
-        <h1>{brief.title}</h1>
+        <h1>{docket.title()}</h1>
         <p>{brief.charge}</p>
         if @is_newcomer { <Primer/> }
       </hgroup>
