@@ -5,15 +5,11 @@ import ../art/people { Person }
 import ../art/plants { AppleTree, TornLeaves }
 import ../play/commands { commands }
 import ../rules/plots { Spot }
-import ../rules/witness { Witness }
+import ../rules/witness { Count, Villager, Witness }
 import ./frame { Frame }
 
-const model = Witness {
-  who: 0,
-  post: Spot { column: -1, row: 0 },
-  gaze: :lantern,
-  sees: [],
-  count: 3,
+fn model(who: Villager, count: Count) -> Witness {
+  Witness { who, post: Spot { column: -1, row: 0 }, gaze: :lantern, sees: [], count }
 }
 
 pub view Help(on.close) {
@@ -21,7 +17,7 @@ pub view Help(on.close) {
     <ul class="laws">
       <li>
         <div class="figures">
-          <Person witness={Witness { ..model, who: 5 }} mark={:unmarked}/>
+          <Person witness={model(5, 3)} mark={:unmarked}/>
           <svg viewBox="-52 -54 104 108" aria-hidden="true"><AppleTree/></svg>
         </div>
         <p>
@@ -31,8 +27,8 @@ pub view Help(on.close) {
       </li>
       <li>
         <div class="figures">
-          <Person witness={model} mark={:reliable}/>
-          <Person witness={Witness { ..model, who: 1, count: 2 }} mark={:mistaken}/>
+          <Person witness={model(0, 3)} mark={:reliable}/>
+          <Person witness={model(1, 2)} mark={:mistaken}/>
         </div>
         <p>
           <b>"In each household, exactly one count is off, by exactly one."</b>

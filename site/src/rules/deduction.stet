@@ -3,8 +3,9 @@ import ./evidence { Evidence }
 import ./garden { Garden }
 import ./household { Household }
 import ./notes { Mark, Move, Notes }
-import ./plots { Plot, Shade, Shading, all_plots, patch_of, plot_count, room_in }
-import ./trail { find_split, trail_from }
+import ./plots { Plot, Shade, Shading, all_plots, can_become, patch_of, plot_count, room_in }
+import ./trail { find_split, is_closed, is_connected, trail_from }
+import ./truth { Truth, agrees_with, explains_household, explains_witness, is_possible, is_sound }
 import ./witness { Count, Tally, Witness }
 
 pub type Reason =
@@ -19,7 +20,15 @@ pub type Reason =
 
 pub data Step { move: Move, reason: Reason }
 
+spec fn holds(step: Step?, truth: Truth) -> Bool {
+  if step is some(it) { is_sound(it.move, truth) } else { true }
+}
+
 pub fn next_step(evidence: Evidence, notes: Notes) -> Step? {
+  claim every truth: Truth {
+    if is_possible(truth, evidence, notes) { holds(result, truth) }
+  }
+
   for household in evidence.households {
     if by_elimination(household, notes) is some(step) { return step }
   }
@@ -36,6 +45,10 @@ pub fn next_step(evidence: Evidence, notes: Notes) -> Step? {
 }
 
 fn by_elimination(household: Household, notes: Notes) -> Step? {
+  claim every truth: Truth {
+    if explains_household(truth, household) and agrees_with(notes, truth) { holds(result, truth) }
+  }
+
   unmarked = household.members.filter(it => notes.mark_on(it) == :unmarked)
   if unmarked.is_empty() { return none }
   if household.members.first_where(it => notes.mark_on(it) == :mistaken) is some(mistaken) {
@@ -47,6 +60,10 @@ fn by_elimination(household: Household, notes: Notes) -> Step? {
 }
 
 fn by_count(witness: Witness, notes: Notes) -> Step? {
+  claim every truth: Truth {
+    if explains_witness(truth, witness) and agrees_with(notes, truth) { holds(result, truth) }
+  }
+
   tally = witness.tally(notes.shading)
   mark = notes.mark_on(witness)
   if mark == :unmarked and not tally.allows(witness.count) {
@@ -76,6 +93,13 @@ fn forced_shade(count: Count, mark: Mark, tally: Tally) -> Shade? {
 }
 
 fn by_gates(garden: Garden, shading: Shading) -> Step? {
+  claim every truth: Truth {
+    if truth.patch[garden.sty_gate()] != truth.patch[garden.shed_gate()]
+        and can_become(shading, truth.patch) {
+      holds(result, truth)
+    }
+  }
+
   (sty, shed) = (garden.sty_gate(), garden.shed_gate())
   move: Move = match (shading[sty], shading[shed]) {
     (:trampled, :undecided) => :shade([shed], :spared)
@@ -90,6 +114,10 @@ fn by_gates(garden: Garden, shading: Shading) -> Step? {
 
 // A plot that the damage can't reach was spared.
 fn by_reach(shading: Shading) -> Step? {
+  claim every truth: Truth {
+    if is_connected(truth.patch) and can_become(shading, truth.patch) { holds(result, truth) }
+  }
+
   start = try shading.find(:trampled)
   reached = trail_from(start, room_in(shading)).reached
   beyond = all_plots.filter(plot => shading[plot] == :undecided and not reached[plot])
@@ -99,6 +127,10 @@ fn by_reach(shading: Shading) -> Step? {
 
 // A plot without which the damage would be in pieces was trampled.
 fn by_bridge(shading: Shading) -> Step? {
+  claim every truth: Truth {
+    if is_connected(truth.patch) and can_become(shading, truth.patch) { holds(result, truth) }
+  }
+
   drawn = patch_of(shading)
   for plot in 0..plot_count {
     if shading[plot] != :undecided { continue }

@@ -1,11 +1,14 @@
 // What has been worked out so far: the shading of the plots, and the marks on the witnesses.
 import ./garden { Garden }
 import ./plots { Patch, Plot, Shade, Shading }
+import ./truth { Truth, agrees_with, is_sound }
 import ./witness { Witness, villager_count }
 
 pub type Mark = unmarked | reliable | mistaken
 
-pub data Notes { shading: Shading, marks: [Mark; villager_count] }
+pub type Marks = [Mark; villager_count]
+
+pub data Notes { shading: Shading, marks: Marks }
 
 pub type Move = shade(List<Plot>, Shade) | mark(List<Witness>, Mark)
 
@@ -18,6 +21,10 @@ pub fn Notes.mark_on(self, witness: Witness) -> Mark { @marks[witness.who] }
 pub fn Notes.undecided_count(self) -> Size { @shading.count(shade => shade == :undecided) }
 
 pub fn Notes.make(edit self, move: Move) {
+  claim every truth: Truth {
+    if agrees_with(old self, truth) and is_sound(move, truth) { agrees_with(self, truth) }
+  }
+
   match move {
     :shade(plots, shade) => for plot in plots { @shading[plot] = shade }
     :mark(witnesses, mark) => for witness in witnesses { @marks[witness.who] = mark }

@@ -3,6 +3,7 @@
 import ./deduction { Step, next_step }
 import ./evidence { Evidence, Objection }
 import ./notes { Mark, Move, Notes }
+import ./truth { Truth, is_possible, is_sound }
 import ./witness { Witness }
 
 // A person can follow about this many steps in their head.
@@ -27,6 +28,12 @@ pub data Attempt { notes: Notes, cross_examinations: Int, suspense: Int }
 
 // Decides as many plots as it can, with no more cross-examinations than are allowed.
 pub fn solve(evidence: Evidence, allowed: Int) -> Attempt {
+  claim every truth: Truth {
+    if is_possible(truth, evidence, Notes.blank(evidence.garden)) {
+      is_possible(truth, evidence, result.notes)
+    }
+  }
+
   var notes = Notes.blank(evidence.garden)
   beds = notes.undecided_count()
   gates = [evidence.garden.sty_gate(), evidence.garden.shed_gate()]
@@ -50,6 +57,12 @@ pub fn next_argument(
   notes: Notes,
   may_cross_examine: Bool = true,
 ) -> Argument? {
+  claim every truth: Truth {
+    if is_possible(truth, evidence, notes) and result is some(argument) {
+      is_sound(argument.move(), truth)
+    }
+  }
+
   if next_step(evidence, notes) is some(step) { return :plain(step) }
   if not may_cross_examine { return none }
   for household in evidence.households {
@@ -64,6 +77,12 @@ pub fn next_argument(
 }
 
 fn refute(evidence: Evidence, notes: Notes, witness: Witness, supposed: Mark) -> Refutation? {
+  claim every truth: Truth {
+    if is_possible(truth, evidence, notes) and result is not none {
+      truth.marks[witness.who] != supposed
+    }
+  }
+
   var imagined = copy notes
   imagined.make(:mark([witness], supposed))
   var chain = List<Step>()
@@ -80,6 +99,10 @@ fn refute(evidence: Evidence, notes: Notes, witness: Witness, supposed: Mark) ->
 }
 
 fn find_absurdity(evidence: Evidence, notes: Notes) -> Absurdity? {
+  claim every truth: Truth {
+    if is_possible(truth, evidence, notes) { result is none }
+  }
+
   for household in evidence.households {
     for witness in household.members {
       if notes.belies_mark(witness) { return :belied_mark(witness, notes.mark_on(witness)) }
