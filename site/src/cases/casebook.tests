@@ -13,6 +13,7 @@ test "each case has exactly one answer, which can be reasoned out" {
   expect all_answers(case.evidence)
     == [all_plots.filter(plot => case.damage[plot]).map(plot => Int(plot))]
 
+  expect case.is_fair()
   notes = solve(case.evidence, 99).notes
   expect notes.undecided_count() == 0 and patch_of(notes.shading) == case.damage
 }

@@ -1,6 +1,6 @@
 // Names a case, as in the page's address, and gives the story that goes with it.
 import time
-import ../rules/case { Case }
+import ../rules/case { Case, has_one_answer }
 import ../rules/sketch { read_sketch }
 import ./casebook { Chapter, chapters }
 import ./court { Court }
@@ -49,6 +49,14 @@ pub fn Docket.next(self) -> Docket {
 
 // For a case that isn't in the casebook, this can take a second or more.
 pub fn Docket.brief(self) -> Brief {
+  claim has_one_answer(result.case)
+
+  brief = @draft_brief()
+  if not brief.case.is_fair() { panic("this case can't be reasoned out") }
+  brief
+}
+
+fn Docket.draft_brief(self) -> Brief {
   match self {
     :chapter(number) => {
       Chapter { charge, lesson, epilogue, sketch, .. } = chapters[number - 1]

@@ -2,7 +2,7 @@
 import extra/undo
 import ../rules/case { Case }
 import ../rules/evidence { Objection, Ruling, Verdict, is_solution }
-import ../rules/notes { Mark, Notes, true_mark }
+import ../rules/notes { Mark, Notes, true_marks }
 import ../rules/plots { Plot, Shade, Spot, patch_of, shading_of, spot_of }
 import ../rules/witness { Witness }
 import ./archive { Progress }
@@ -149,11 +149,11 @@ pub fn Trial.rest(edit self) {
   ruling = @case.evidence.rule_on(patch)
   var notes = @notes
   if ruling is :verdict(_) {
-    for witness in @case.evidence.witnesses() {
-      notes.marks[witness.who] = true_mark(witness, patch)
+    notes = Notes {
+      shading: shading_of(patch),
+      marks: true_marks(@case.evidence.witnesses(), patch),
     }
 
-    notes.shading = shading_of(patch)
     @history.clear()
   }
 

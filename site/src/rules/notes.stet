@@ -49,3 +49,15 @@ pub fn Notes.belies_mark(self, witness: Witness) -> Bool {
 pub fn true_mark(witness: Witness, patch: Patch) -> Mark {
   if witness.is_right(patch) { :reliable } else { :mistaken }
 }
+
+pub fn true_marks(witnesses: [Witness], patch: Patch) -> Marks {
+  claim every witness in witnesses {
+    any namesake in witnesses {
+      namesake.who == witness.who and result[witness.who] == true_mark(namesake, patch)
+    }
+  }
+
+  var marks = [Mark.unmarked; villager_count]
+  for witness in witnesses { marks[witness.who] = true_mark(witness, patch) }
+  marks
+}

@@ -23,5 +23,6 @@ test "when plain steps run out, a witness is cross-examined" {
 
 test "a case with two answers is left unsolved" {
   // The third trampled plot could be either B2 or C2.
+  expect not small_case().is_fair()
   expect solve(small_case().evidence, 9).notes.shading[8] == :undecided
 }
