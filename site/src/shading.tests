@@ -67,3 +67,29 @@ test "starting over can be undone" {
   tab.click("Undo")
   expect trampled(tab) == "A1 B2"
 }
+
+test "a key that's held down shades its plot once" {
+  tab = open_tab("/")
+  tab.focus(plot("A1"))
+  tab.key_down("t")
+  tab.key_repeat("t")
+  tab.key_up("t")
+  expect trampled(tab) == "A1"
+}
+
+test "a drag ends if it's undone partway, or let go outside the garden" {
+  tab = open_tab("/")
+  tab.hover(plot("A1"))
+  tab.pointer_down()
+  tab.press("ctrl+z")
+  tab.point_at(plot("C1"), 20.0, 20.0)
+  tab.pointer_up()
+  expect trampled(tab) == ""
+
+  tab.hover(plot("A2"))
+  tab.pointer_down()
+  tab.point_at(css("h1"), 5.0, 5.0)
+  tab.pointer_up()
+  tab.hover(plot("D2"))
+  expect trampled(tab) == "A2"
+}

@@ -51,8 +51,8 @@ pub view PlotButtons(edit trial: Trial, brush: Shade, edit pointed: Plot?) {
       "ArrowRight" => step(plot, :east)
       "ArrowDown" => step(plot, :south)
       "ArrowLeft" => step(plot, :west)
-      "t" | "T" => dab(plot, :trampled)
-      "s" | "S" => dab(plot, :spared)
+      "t" | "T" if not event.repeat => dab(plot, :trampled)
+      "s" | "S" if not event.repeat => dab(plot, :spared)
       else => return
     }
 
