@@ -3,8 +3,8 @@ import ./evidence { Evidence }
 import ./garden { Garden }
 import ./household { Household }
 import ./notes { Mark, Move, Notes }
-import ./plots { Plot, Shade, Shading, all_plots, can_become, patch_of, plot_count, room_in }
-import ./trail { find_split, is_closed, is_connected, trail_from }
+import ./plots { Shade, Shading, all_plots, can_become, patch_of, plot_count, room_in }
+import ./trail { find_split, is_connected, trail_from }
 import ./truth { Truth, agrees_with, explains_household, explains_witness, is_possible, is_sound }
 import ./witness { Count, Tally, Witness }
 

@@ -2,7 +2,7 @@
 import ./garden { Garden }
 import ./household { Contradiction, Household, no_false_alarm, no_missed_alarm }
 import ./plots { Patch, Plot, Shading, can_become, patch_of, room_in, shading_of }
-import ./trail { find_split, is_connected, is_within }
+import ./trail { find_split, is_connected }
 import ./witness { Witness }
 
 pub data Evidence { garden: Garden, households: List<Household> }

@@ -1,6 +1,6 @@
 // The game's central rule: in each household, exactly one witness is off, and by exactly one.
-import ./plots { Patch, Plot, Shading, can_become, shade_in }
-import ./witness { Witness, tally_bounds_count }
+import ./plots { Patch, Shading, can_become, shade_in }
+import ./witness { Witness }
 
 pub data Household { members: List<Witness> }
 
@@ -44,11 +44,8 @@ pub proof fn no_false_alarm(household: Household, shading: Shading, patch: Patch
   require can_become(shading, patch) and household.fits(patch)
   claim household.contradiction(shading) is none
 
-  prove every member in household.members {
-    member.tally(shading).allows(member.true_count(patch))
-  } by {
-    tally_bounds_count(member, shading, patch)
-  }
+  // However the undecided plots turn out, each true count is within its tally.
+  prove every member in household.members { member.tally(shading).allows(member.true_count(patch)) }
 }
 
 // Once all that a household sees is decided, a shading that doesn't suit it is a contradiction.

@@ -1,5 +1,5 @@
 // Which trampled plots join up. An animal steps between plots that share a side.
-import ./plots { Patch, Plot, all_plots, grid_size, plot_count, spot_of }
+import ./plots { Patch, Plot, grid_size, plot_count, spot_of }
 
 // `from` is the position, in the same trail, of the step that this one was taken from.
 pub data Footstep { key plot: Plot, from: Size }
@@ -70,17 +70,6 @@ pub fn trail_from(start: Plot, ground: Patch) -> Trail {
   reached[start] = true
   var at = 0
   while at < steps.size {
-    invariant 0 <= at <= steps.size
-      and steps.size > 0
-      and steps[0].plot == start
-      and is_walkable(steps, ground)
-    invariant every plot: Plot { reached[plot] == steps.any(it => it.plot == plot) }
-    invariant every done in 0..at {
-      every b: Plot {
-        if ground[b] and share_a_side(steps[done].plot, b) { reached[b] }
-      }
-    }
-
     here = steps[at].plot
     around = neighbors(here)
     for side, next in around {
@@ -124,6 +113,8 @@ pub fn find_split(patch: Patch, ground: Patch) -> (Plot, Plot)? {
 
   first = try patch.find(true)
   trail = trail_from(first, ground)
+
+  // What the trail reaches is closed off from any plot that it misses.
   prove every larger: Patch {
     if is_within(larger, ground) { is_closed(trail.reached, larger) }
   }

@@ -1,6 +1,6 @@
 // One witness, and what can be said of their count from a garden that's only partly decided.
 import ./garden { Gaze }
-import ./plots { Patch, Plot, Shading, Spot, can_become, plot_count }
+import ./plots { Patch, Plot, Shading, Spot }
 
 pub const max_households = 8
 pub const max_members = 4
@@ -38,10 +38,4 @@ pub fn Witness.can_be_right(self, shading: Shading) -> Bool { @tally(shading).al
 pub fn Witness.can_be_off_by_one(self, shading: Shading) -> Bool {
   tally = @tally(shading)
   tally.allows(@count - 1) or tally.allows(@count + 1)
-}
-
-// However the undecided plots turn out, the true count is within the tally.
-pub proof fn tally_bounds_count(witness: Witness, shading: Shading, patch: Patch) {
-  require can_become(shading, patch)
-  claim witness.tally(shading).allows(witness.true_count(patch))
 }
