@@ -1,5 +1,5 @@
 import test_tabs { css, open_tab }
-import ./player { plot, witness }
+import ./player { first_answer, plot, trample, witness }
 
 with test_tabs
 
@@ -9,6 +9,15 @@ test "the largest garden and the longest name fit a small phone" {
   tab.click(witness("Dulcie"))
   expect not tab.overflows_horizontally(css("html"))
     and not tab.overflows_horizontally(css(".stand"))
+}
+
+test "the verdict is brought into view on a phone" {
+  tab = open_tab("/")
+  tab.resize(390, 720)
+  trample(tab, first_answer)
+  tab.click("Rest your case")
+  verdict = tab.bounding_box(css(".verdict"))
+  expect 0.0 < verdict.y and verdict.y + verdict.height < 720.0
 }
 
 test "each witness stands in line with what they see, and each button lies over its bed" {

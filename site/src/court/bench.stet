@@ -10,7 +10,7 @@ import ./advice { Advice }
 pub view Bench(edit trial: Trial, lesson: Str, epilogue: Str) {
   objections = @trial.objections()
 
-  <section class="bench" aria-label="The court">
+  <section id="bench" class="bench" aria-label="The court">
     <div class="picture">
       <Courtroom
         pig={pig_mood(@trial)}

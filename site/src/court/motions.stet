@@ -6,11 +6,17 @@ import ../play/trial { Trial }
 // The link to the next case takes the hint's place, so that pressing "Rest your case" twice can't
 // skip the verdict.
 pub view Motions(edit trial: Trial, next: Docket) {
+  // On a phone, the ruling would otherwise be given off the bottom of the screen.
+  fn rest() {
+    @trial.rest()
+    Window.scroll_into_view("bench")
+  }
+
   <div class="motions">
     <button
       class.primary={@trial.is_ready() and not @trial.is_over()}
       disabled={@trial.is_over()}
-      on.click={@trial.rest()}
+      on.click={rest()}
     >
       <Icon name={icons.gavel}/>
       "Rest your case"
