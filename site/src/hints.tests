@@ -45,3 +45,15 @@ test "a hint changes nothing by itself, and goes once it's out of date" {
   trample(tab, "A1")
   expect tab.count(css(".advice, .hinted")) == 0
 }
+
+test "a cross-examination is set out step by step" {
+  tab = open_tab("/?case=12")
+  for _ in 0..2 { _ = follow_hint(tab) }
+  tab.click("Ask for a hint")
+  expect tab.texts(css(".advice p, .advice li")) == [
+    "Suppose that Fern Foxglove is mistaken.",
+    "Fern has made the Foxgloves’ one mistake. So Flo and Fred are reliable.",
+    "Fred Foxglove is reliable, and says 0. So A5, A6, B6, A7 and B7 are spared.",
+    "That breaks a rule: Flo Foxglove is reliable, yet 3 couldn’t be right. So Fern is reliable.",
+  ]
+}

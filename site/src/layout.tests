@@ -40,6 +40,14 @@ test "the signs on the fence show how each witness looks" {
   expect tab.count(css(".gaze.family-bramble [transform='translate(450 510)'] circle")) == 1
 }
 
+test "each animal and its gate's tag are beside the plot that would convict it" {
+  tab = open_tab("/")
+  expect tab.attribute(css(".gate", text: "sty"), "transform") == "translate(410 350)"
+  expect tab.attribute(css(".gate", text: "shed"), "transform") == "translate(410 150)"
+  expect tab.count(css("[transform='translate(482 350)'] .pig")) == 1
+  expect tab.count(css("[transform='translate(482 150)'] .goat")) == 1
+}
+
 test "random use never breaks the page" {
   set_time_limit(120s)
   open_tab("/").run_random_steps(60)

@@ -58,3 +58,10 @@ test "the stand says whether a mismatch can be the household's one mistake" {
   tab.click("Mistaken")
   expect tab.texts(css(".tally b")) == ["That matches. Your mark disagrees."]
 }
+
+test "a witness with a lantern says so, and lights the beds around a tree" {
+  tab = open_tab("/?case=12")
+  tab.click(witness("Fred"))
+  expect tab.has_text(css(".statement"), "By my lantern I saw 0 trampled plots.")
+  expect highlighted(tab, "seen") == "A5 A6 A7 B6 B7"
+}
