@@ -39,6 +39,20 @@ test "a new case is made from its address, and can be played to a verdict" {
   expect cross_examinations == 2 and tab.count(css(".verdict")) == 1
 }
 
+test "a shared link opens the same garden in the page as it always has" {
+  set_time_limit(120s)
+  (id, answer, verdict) = each(
+    ("2027-01-08", "C1 C2 A3 B3 C3 E3 A4 C4 E4 F4 C5 D5 E5 D6 E6 F6", "Not guilty"),
+    ("high-1", "D1 G1 C2 D2 E2 F2 G2 D3 E3 F3 D4 F4 E5 F5 G5 F6 G6 E7 F7 G7", "Guilty"),
+  )
+
+  tab = open_tab("/?case={id}")
+  wait(1s)
+  trample(tab, answer)
+  tab.click("Rest your case")
+  expect tab.texts(css(".verdict")).map(it => Text(it.cut('!').0)) == [verdict]
+}
+
 test "an address that names no case offers a way on" {
   tab = open_tab("/?case=99")
   tab.click("Go to the first one.")

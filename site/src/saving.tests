@@ -1,4 +1,4 @@
-import test_tabs { css, open_tab }
+import test_tabs { css, open_tab, wait }
 import ./player { first_answer, spare, spared, trample, trampled, witness }
 
 with test_tabs
@@ -34,6 +34,42 @@ test "a verdict outlasts a reload, but only if the saved patch earns it" {
   tab.store(:local, key, saved.replace("spared", "trampled"))
   tab.reload()
   expect tab.count(css(".verdict")) == 0 and tab.count(css(".bed-trampled")) == 15
+}
+
+// This is what the first version of the game saved, six hints into the case.
+const half_solved = """
+  \{"files": [\{"id": "petty-1", "progress": \{"has_had_hint": true, "notes": \{
+    "shading": [
+      "undecided", "trampled",  "undecided", "trampled",  "undecided", "spared", "spared",
+      "trampled",  "undecided", "trampled",  "undecided", "undecided", "spared", "spared",
+      "undecided", "spared",    "undecided", "undecided", "undecided", "spared", "spared",
+      "undecided", "undecided", "undecided", "undecided", "undecided", "spared", "spared",
+      "undecided", "undecided", "undecided", "undecided", "spared",    "spared", "spared",
+      "spared",    "spared",    "spared",    "spared",    "spared",    "spared", "spared",
+      "spared",    "spared",    "spared",    "spared",    "spared",    "spared", "spared"
+    ],
+    "marks": [
+      "unmarked", "unmarked", "unmarked", "unmarked", "mistaken", "reliable", "reliable", "unmarked",
+      "unmarked", "unmarked", "unmarked", "unmarked", "unmarked", "unmarked", "unmarked", "unmarked",
+      "mistaken", "reliable", "unmarked", "unmarked", "unmarked", "unmarked", "unmarked", "unmarked",
+      "unmarked", "unmarked", "unmarked", "unmarked", "unmarked", "unmarked", "unmarked", "unmarked"
+    ]
+  \}\}\}]\}
+  """
+
+// The other pins, in cases/addresses.tests, don't run the page's JavaScript as this does.
+test "a generated case that was saved half solved reopens on its own garden, and can be won" {
+  tab = open_tab("/")
+  tab.store(:local, key, half_solved)
+  tab.visit("/")
+  wait(1s)
+  expect tab.address() == "/?case=petty-1" and trampled(tab) == "B1 D1 A2 C2"
+  expect tab.texts(css(".board .count")).join(" ") == "2 2 2 3 2 2 3 0 0 3 0 1 2"
+  expect tab.name_of(witness("Edith")) == "Edith Elder says 1, mistaken"
+
+  trample(tab, "A1 C1 A3 C3 D3 A4 B4")
+  tab.click("Rest your case")
+  expect tab.texts(css(".verdict")) == ["Guilty! The trail leads to the sty."]
 }
 
 test "two tabs on one case keep each other's work" {
