@@ -38,6 +38,27 @@ test "a wrong patch is overruled with a reason, which goes at the next change" {
   expect not tab.is_visible("Overruled!")
 }
 
+test "asking for a hint withdraws an overruling, and leaves nobody wrongly disputed" {
+  tab = open_tab("/")
+  trample(tab, "C1 C2 C3 C4 D2")
+  tab.click("Rest your case")
+  expect tab.texts(css(".board .disputed .count")) == ["5", "2"]
+  tab.click("Ask for a hint")
+  expect tab.count(css(".advice")) == 1 and not tab.is_visible("Overruled!")
+  expect tab.texts(css(".disputed .count")) == []
+}
+
+test "a real contradiction is still marked once a hint has withdrawn the overruling" {
+  tab = open_tab("/")
+  trample(tab, "B1 C1 C2")
+  tab.click("Rest your case")
+
+  // The Applebys would all be right if the rest were spared, but Bess is two out whatever happens.
+  expect tab.texts(css(".board .disputed .count")) == ["1", "0"]
+  tab.click("Ask for a hint")
+  expect tab.texts(css(".board .disputed .name")) == ["Bess"]
+}
+
 test "a closed case can't be changed until it's started over" {
   tab = open_tab("/")
   trample(tab, first_answer)

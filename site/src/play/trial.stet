@@ -3,7 +3,9 @@ import extra/undo
 import ../rules/case { Case }
 import ../rules/evidence { Objection, Ruling, Verdict, is_solution }
 import ../rules/notes { Mark, Notes, true_marks }
-import ../rules/plots { Plot, Shade, Spot, patch_of, shading_of, spot_of }
+import ../rules/plots {
+  Patch, Plot, Shade, Shading, Spot, can_become, patch_of, shading_of, spot_of,
+}
 import ../rules/witness { Witness }
 import ./archive { Progress }
 import ./hint { Hint, hint_for }
@@ -26,6 +28,12 @@ pub type Trial {
     is_solution(@case.evidence, patch_of(@notes.shading))
       and (verdict == :guilty) == (@notes.shading[@case.evidence.garden.sty_gate()] == :trampled)
   }
+  // An overruling stands only while the patch that was overruled does.
+  claim if @ruling is some(:overruled(_)) {
+    not is_solution(@case.evidence, patch_of(@notes.shading))
+  }
+  // The court says one thing at a time, so a hint never hides a ruling that's still in force.
+  claim @ruling is none or @hint is none
   claim @ruling is none or @stroke is none
 
 pub fn Trial.new(take case: Case) -> Trial {
@@ -61,8 +69,25 @@ pub fn Trial.can_undo(self) -> Bool { @history.can_undo() }
 pub fn Trial.can_redo(self) -> Bool { @history.can_redo() }
 pub fn Trial.is_blank(self) -> Bool { @notes == Notes.blank(@case.evidence.garden) }
 
+// What the court is judging. While an overruling stands, that has the undecided plots as spared.
+pub spec fn Trial.shading_in_court(self) -> Shading {
+  if @ruling is some(:overruled(_)) { shading_of(patch_of(@notes.shading)) } else { @notes.shading }
+}
+
 // Marks are only the player's notes, so they never give rise to an objection.
 pub fn Trial.objections(self) -> List<Objection> {
+  // Nobody objects to a shading that can still be finished into a solution.
+  claim every patch: Patch {
+    if can_become(@shading_in_court(), patch) and is_solution(@case.evidence, patch) {
+      result.is_empty()
+    }
+  }
+
+  // A player who has made no slip never sees an objection, except beside an overruling's words.
+  claim if can_become(@notes.shading, @case.damage) and not result.is_empty() {
+    @ruling is some(:overruled(_)) and @hint is none
+  }
+
   if @ruling is some(:overruled(objection)) { return [objection] }
   @case.evidence.objections(@notes.shading)
 }
@@ -130,11 +155,14 @@ pub fn Trial.redo(edit self) {
 
 pub fn Trial.start_over(edit self) { @revise(Notes.blank(@case.evidence.garden)) }
 
-// Follows the hint that's showing, or else asks for one.
+// Follows the hint that's showing, or else asks for one, which withdraws any overruling.
 pub fn Trial.use_hint(edit self) {
+  claim @ruling is not some(:overruled(_))
+
   if @hint is some(hint) and hint.move() is some(move) { return @revise(@notes.after(move)) }
   if @is_over() { return }
   @stroke = none
+  @ruling = none
   @hint = hint_for(@case, @notes)
   @has_had_hint = true
 }
