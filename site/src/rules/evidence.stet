@@ -2,7 +2,7 @@
 import ./garden { Garden }
 import ./household { Contradiction, Household, no_false_alarm, no_missed_alarm }
 import ./plots { Patch, Plot, Shading, can_become, patch_of, room_in, shading_of }
-import ./trail { find_split, is_connected }
+import ./trail { find_split, has_split, is_connected, is_cut_off }
 import ./witness { Witness }
 
 pub data Evidence { garden: Garden, households: List<Household> }
@@ -37,12 +37,52 @@ pub spec fn is_solution(evidence: Evidence, patch: Patch) -> Bool {
     and patch[evidence.garden.sty_gate()] != patch[evidence.garden.shed_gate()]
 }
 
+// What an objection says is so, if this patch is the damage.
+pub spec fn Objection.is_true_of(self, evidence: Evidence, patch: Patch) -> Bool {
+  (sty, shed) = (evidence.garden.sty_gate(), evidence.garden.shed_gate())
+  match self {
+    :testimony(household, it) =>
+      evidence.households.has(household) and it.is_true_of(household, patch)
+    :split(first, second) => patch[first] and patch[second] and is_cut_off(first, second, patch)
+    :both_gates => patch[sty] and patch[shed]
+    :no_gate => not patch[sty] and not patch[shed]
+  }
+}
+
+// Each contradicted household has its objection, and so has a patch that can't take the right
+// shape.
+pub spec fn leaves_nothing_out(
+  objections: [Objection],
+  evidence: Evidence,
+  shading: Shading,
+) -> Bool {
+  (every household in evidence.households {
+    household.can_still_fit(shading)
+      or any objection in objections { objection is :testimony(named, _) and named == household }
+  })
+    and match (shading[evidence.garden.sty_gate()], shading[evidence.garden.shed_gate()]) {
+      (:trampled, :trampled) => objections.has(:both_gates)
+      (:spared, :spared) => objections.has(:no_gate)
+      else => not has_split(patch_of(shading), room_in(shading))
+        or objections.any(it => it is :split(_, _))
+    }
+}
+
 // The rules that the shading has already broken.
 pub fn Evidence.objections(self, shading: Shading) -> List<Objection> {
   // Nobody objects to a shading that can still be finished into a solution.
   claim every patch: Patch {
     if can_become(shading, patch) and is_solution(self, patch) { result.is_empty() }
   }
+
+  // Each objection is true, however the undecided plots turn out.
+  claim every objection in result {
+    every patch: Patch {
+      if can_become(shading, patch) { objection.is_true_of(self, patch) }
+    }
+  }
+
+  claim leaves_nothing_out(result, self, shading)
 
   var found = List<Objection>()
   for household in @households {
@@ -76,6 +116,7 @@ fn Evidence.objection_to_shape(self, shading: Shading) -> Objection? {
 pub fn Evidence.rule_on(self, patch: Patch) -> Ruling {
   claim (result is :verdict(_)) == is_solution(self, patch)
   claim if result is :verdict(verdict) { (verdict == :guilty) == patch[@garden.sty_gate()] }
+  claim if result is :overruled(objection) { objection.is_true_of(self, patch) }
 
   // The pig is never convicted of damage that leads to the goat.
   claim if patch[@garden.shed_gate()] { result != :verdict(:guilty) }

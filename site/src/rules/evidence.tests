@@ -31,5 +31,14 @@ test "pieces draw an objection only once they can't be joined" {
 }
 
 test "each household that's contradicted has its own objection" {
-  expect small_case().evidence.objections(shaded(".?? T## ???")).size == 2
+  evidence = small_case().evidence
+  (applebys, brambles) = (evidence.households[0], evidence.households[1])
+  expect evidence.objections(shaded(".?? T## ???")) == [
+    :testimony(applebys, :two_mistakes(applebys.members[0], applebys.members[1])),
+    :testimony(brambles, :off_by_more(brambles.members[1])),
+  ]
+
+  // With A1 undecided, the Applebys' one mismatch can be their mistake.
+  expect evidence.objections(shaded("??? T## ???"))
+    == [:testimony(brambles, :off_by_more(brambles.members[1]))]
 }

@@ -1,5 +1,5 @@
 // The game's central rule: in each household, exactly one witness is off, and by exactly one.
-import ./plots { Patch, Shading, can_become, shade_in }
+import ./plots { Patch, Shading, can_become, patch_of, room_in, shade_in }
 import ./witness { Witness }
 
 pub data Household { members: List<Witness> }
@@ -17,15 +17,71 @@ pub fn Household.fits(self, patch: Patch) -> Bool {
     and @members.all(it => it.is_right(patch) or it.is_off_by_one(patch))
 }
 
+// What a contradiction says of the household is so, if this patch is the damage.
+pub spec fn Contradiction.is_true_of(self, household: Household, patch: Patch) -> Bool {
+  members = household.members
+  match self {
+    :off_by_more(witness) =>
+      members.has(witness) and (witness.true_count(patch) - witness.count).abs() > 1
+    :two_mistakes(first, second) => members.has(first)
+      and members.has(second)
+      and (first != second or members.count(it => it == first) > 1)
+      and first.true_count(patch) != first.count
+      and second.true_count(patch) != second.count
+    :no_mistake => every member in members { member.true_count(patch) == member.count }
+  }
+}
+
+// The count lies between what's seen with every undecided plot spared, and with every one trampled.
+spec fn is_in_range(count: Int, witness: Witness, shading: Shading) -> Bool {
+  witness.true_count(patch_of(shading)) <= count <= witness.true_count(room_in(shading))
+}
+
+// Taking each view by itself, some member could be off by one while all the others are right.
+pub spec fn Household.can_still_fit(self, shading: Shading) -> Bool {
+  any mistaken, suspect in @members {
+    (is_in_range(suspect.count - 1, suspect, shading)
+        or is_in_range(suspect.count + 1, suspect, shading))
+      and every at, member in @members {
+        at == mistaken or is_in_range(member.count, member, shading)
+      }
+  }
+}
+
 // A count that doesn't match the shading is no contradiction while it can still be the household's
 // one mistake.
 pub fn Household.contradiction(self, shading: Shading) -> Contradiction? {
+  claim (result is none) == @can_still_fit(shading)
+
+  // Those who are named are at fault, however the undecided plots turn out.
+  claim every patch: Patch {
+    if can_become(shading, patch) and result is some(it) { it.is_true_of(self, patch) }
+  }
+
   wrong = @members.filter(it => not it.can_be_right(shading))
+  prove every member in @members {
+    member.tally(shading).least == member.true_count(patch_of(shading))
+      and member.tally(shading).most == member.true_count(room_in(shading))
+  }
+
+  prove every patch: Patch {
+    every member in @members {
+      if can_become(shading, patch) { member.tally(shading).allows(member.true_count(patch)) }
+    }
+  }
+
   if wrong.first_where(it => not it.can_be_off_by_one(shading)) is some(witness) {
     return :off_by_more(witness)
   }
 
-  if wrong is [first, second, ..] { return :two_mistakes(first, second) }
+  if wrong is [first, second, ..] {
+    prove @members.has(first) and not first.can_be_right(shading)
+    prove @members.has(second) and not second.can_be_right(shading)
+    prove wrong.count(it => it == first) <= @members.count(it => it == first)
+    prove first != second or wrong.count(it => it == first) > 1
+    return :two_mistakes(first, second)
+  }
+
   if not @members.any(it => it.can_be_off_by_one(shading)) { return :no_mistake }
   none
 }

@@ -45,6 +45,17 @@ pub spec fn is_connected(patch: Patch) -> Bool {
   }
 }
 
+// No walk over `ground` leads from one plot to the other, since the first can be closed off.
+pub spec fn is_cut_off(from: Plot, to: Plot, ground: Patch) -> Bool {
+  any area: Patch { is_closed(area, ground) and area[from] and not area[to] }
+}
+
+pub spec fn has_split(patch: Patch, ground: Patch) -> Bool {
+  any a: Plot {
+    any b: Plot { patch[a] and patch[b] and is_cut_off(a, b, ground) }
+  }
+}
+
 // Each step after the first lands on the ground, beside a plot that was reached before it.
 spec fn is_walkable(steps: [Footstep], ground: Patch) -> Bool {
   every at in 1..steps.size {
@@ -110,6 +121,16 @@ pub fn find_split(patch: Patch, ground: Patch) -> (Plot, Plot)? {
       if is_within(patch, larger) and is_within(larger, ground) { not is_connected(larger) }
     }
   }
+
+  // The two plots that are named are in the patch, and there's no way to join them.
+  claim if result is some((from, to)) {
+    patch[from] and patch[to] and every larger: Patch {
+      if is_within(larger, ground) { is_cut_off(from, to, larger) }
+    }
+  }
+
+  // No split is missed.
+  claim if result is none and is_within(patch, ground) { not has_split(patch, ground) }
 
   first = try patch.find(true)
   trail = trail_from(first, ground)
