@@ -26,7 +26,7 @@ pub view Board(edit trial: Trial, edit attention: Attention, brush: Shade) {
         <Hoofprints garden={garden} patch={patch_of(notes.shading)}/>
       }
       if @attention.witness() is some(witness) { <Highlight plots={witness.sees} purpose={:seen}/> }
-      <Highlight plots={@trial.objections().flat_map(it => it.plots(garden))} purpose={:disputed}/>
+      <Highlight plots={@trial.disputed_plots()} purpose={:disputed}/>
       if @trial.hint is some(hint) { <Highlight plots={hint.plots()} purpose={:hinted}/> }
       <g transform={move_to(post_center(garden, garden.sty))}><Sty mood={pig_mood(@trial)}/></g>
       <g transform={move_to(post_center(garden, garden.shed))}>

@@ -1,7 +1,7 @@
 // A case that's being played. Every change that the player makes goes through here.
 import extra/undo
 import ../rules/case { Case }
-import ../rules/evidence { Objection, Ruling, Verdict, is_solution }
+import ../rules/evidence { Objection, Ruling, Verdict, is_solution, leaves_nothing_out }
 import ../rules/notes { Mark, Notes, true_marks }
 import ../rules/plots {
   Patch, Plot, Shade, Shading, Spot, can_become, patch_of, shading_of, spot_of,
@@ -28,9 +28,10 @@ pub type Trial {
     is_solution(@case.evidence, patch_of(@notes.shading))
       and (verdict == :guilty) == (@notes.shading[@case.evidence.garden.sty_gate()] == :trampled)
   }
-  // An overruling stands only while the patch that was overruled does.
-  claim if @ruling is some(:overruled(_)) {
+  // An overruling stands only while it's true of the patch that's shaded.
+  claim if @ruling is some(:overruled(objection)) {
     not is_solution(@case.evidence, patch_of(@notes.shading))
+      and objection.is_true_of(@case.evidence, patch_of(@notes.shading))
   }
   // The court says one thing at a time, so a hint never hides a ruling that's still in force.
   claim @ruling is none or @hint is none
@@ -88,8 +89,54 @@ pub fn Trial.objections(self) -> List<Objection> {
     @ruling is some(:overruled(_)) and @hint is none
   }
 
+  claim every objection in result {
+    every patch: Patch {
+      if can_become(@shading_in_court(), patch) { objection.is_true_of(@case.evidence, patch) }
+    }
+  }
+
+  // An overruling gives its one reason, and otherwise every objection is made.
+  claim if @ruling is some(:overruled(objection)) {
+    result == [objection]
+  } else {
+    leaves_nothing_out(result, @case.evidence, @notes.shading)
+  }
+
   if @ruling is some(:overruled(objection)) { return [objection] }
   @case.evidence.objections(@notes.shading)
+}
+
+pub fn Trial.is_disputed(self, witness: Witness) -> Bool {
+  // Whoever is marked as disputed is at fault, however the undecided plots turn out.
+  claim every patch: Patch {
+    if result and can_become(@shading_in_court(), patch) {
+      any household in @case.evidence.households { household.is_let_down_by(witness, patch) }
+    }
+  }
+
+  @objections().any(it => it.is_against(witness))
+}
+
+// A household that's objected to has someone who is marked as disputed.
+pub proof fn someone_is_disputed(trial: Trial) {
+  claim every objection in trial.objections() {
+    if objection is :testimony(household, _) {
+      any member in household.members { trial.is_disputed(member) }
+    }
+  }
+}
+
+pub fn Trial.disputed_plots(self) -> List<Plot> {
+  // The plots that are outlined are the two ends of a split, or else the gates.
+  spec gates = [@case.evidence.garden.sty_gate(), @case.evidence.garden.shed_gate()]
+  claim every plot: Plot {
+    result.has(plot) == any objection in @objections() {
+      (objection is :split(first, second) and (plot == first or plot == second))
+        or (objection is :both_gates | :no_gate and gates.has(plot))
+    }
+  }
+
+  @objections().flat_map(it => it.plots(@case.evidence.garden))
 }
 
 // Makes one change that can be undone.

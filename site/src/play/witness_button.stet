@@ -29,7 +29,7 @@ pub view WitnessButton(witness: Witness, edit trial: Trial, edit attention: Atte
     class.called={@attention.called == witness}
     class.kin={@attention.witness().map(family_of) == family_of(witness)}
     class.watching={@attention.plot is some(plot) and witness.sees.has(plot)}
-    class.disputed={@trial.objections().any(it => it.is_against(witness))}
+    class.disputed={@trial.is_disputed(witness)}
     class.hinted={@trial.hint is some(hint) and hint.concerns(witness)}
     class.named={@trial.hint is not none}
     aria-label="{full_name(witness)} says {witness.count}, {mark.name}"

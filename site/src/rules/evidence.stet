@@ -14,6 +14,13 @@ pub type Ruling = verdict(Verdict) | overruled(Objection)
 pub fn Evidence.witnesses(self) -> List<Witness> { @households.flat_map(it => it.members) }
 
 pub fn Objection.is_against(self, witness: Witness) -> Bool {
+  claim every patch: Patch {
+    if result {
+      self is :testimony(household, it)
+        and (not it.is_true_of(household, patch) or household.is_let_down_by(witness, patch))
+    }
+  }
+
   match self {
     :testimony(_, :off_by_more(other)) => witness == other
     :testimony(_, :two_mistakes(first, second)) => witness == first or witness == second

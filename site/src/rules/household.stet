@@ -32,6 +32,14 @@ pub spec fn Contradiction.is_true_of(self, household: Household, patch: Patch) -
   }
 }
 
+// A witness is at fault if they're out by more than one, or if their household has another who is
+// wrong too, or nobody who is. One who has made its one mistake is not.
+pub spec fn Household.is_let_down_by(self, witness: Witness, patch: Patch) -> Bool {
+  error = (witness.true_count(patch) - witness.count).abs()
+  mistakes = @members.count(it => it.true_count(patch) != it.count)
+  @members.has(witness) and (error > 1 or (error == 1 and mistakes > 1) or mistakes == 0)
+}
+
 // The count lies between what's seen with every undecided plot spared, and with every one trampled.
 spec fn is_in_range(count: Int, witness: Witness, shading: Shading) -> Bool {
   witness.true_count(patch_of(shading)) <= count <= witness.true_count(room_in(shading))
