@@ -23,6 +23,14 @@ test "a case that's said to open with a count that's too high does" {
   expect brief.case.evidence.witnesses().count(it => it.count > it.sees.size) == 1
 }
 
+// Opening a case panics if it's badly staged, or can't be reasoned out.
+test "any court's address opens a case" (court: Court, number: CaseNumber) {
+  set_time_limit(120s)
+  docket = Docket.sitting(court, number)
+  expect Docket.from_id(docket.id()) == docket
+  expect docket.brief().case.evidence.garden.size == court.recipe().size
+}
+
 test "the daily cases get harder from Monday to Sunday" {
   week = List.filled_by(7, day => court_on(time.Date { year: 2027, month: 1, day: 4 + day }).name)
   expect week.join(" ") == "petty petty quarter quarter assizes assizes high"

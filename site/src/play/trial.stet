@@ -1,7 +1,9 @@
 // A case that's being played. Every change that the player makes goes through here.
 import extra/undo
 import ../rules/case { Case }
-import ../rules/evidence { Objection, Ruling, Verdict, is_solution, leaves_nothing_out }
+import ../rules/evidence {
+  Objection, Ruling, Verdict, is_solution, leaves_nothing_out, names_a_member,
+}
 import ../rules/notes { Mark, Notes, true_marks }
 import ../rules/plots {
   Patch, Plot, Shade, Shading, Spot, can_become, patch_of, shading_of, spot_of,
@@ -123,6 +125,17 @@ pub proof fn someone_is_disputed(trial: Trial) {
     if objection is :testimony(household, _) {
       any member in household.members { trial.is_disputed(member) }
     }
+  }
+
+  // Each objection is true of the patch that's drawn, and so names someone in its household.
+  drawn = patch_of(trial.notes.shading)
+  prove can_become(trial.shading_in_court(), drawn)
+  prove every objection in trial.objections() {
+    if objection is :testimony(household, _) {
+      any member in household.members { objection.is_against(member) }
+    }
+  } by {
+    names_a_member(objection, trial.case.evidence, drawn)
   }
 }
 

@@ -56,6 +56,14 @@ pub spec fn Objection.is_true_of(self, evidence: Evidence, patch: Patch) -> Bool
   }
 }
 
+pub proof fn names_a_member(objection: Objection, evidence: Evidence, patch: Patch) {
+  require objection.is_true_of(evidence, patch)
+  require every household in evidence.households { not household.members.is_empty() }
+  claim if objection is :testimony(household, _) {
+    any member in household.members { objection.is_against(member) }
+  }
+}
+
 // Each contradicted household has its objection, and so has a patch that can't take the right
 // shape.
 pub spec fn leaves_nothing_out(

@@ -1,5 +1,5 @@
 // The lie of the land: where the cabbages grow, and what can be seen from the fence.
-import ./plots { Plot, Shade, Shading, Spot, all_plots, grid_size, plot_count, spot_of }
+import ./plots { Patch, Plot, Shade, Shading, Spot, all_plots, grid_size, plot_count, spot_of }
 
 pub type GardenSize = Int where 3 <= it <= grid_size
 
@@ -47,7 +47,18 @@ pub fn Garden.beds(self) -> List<Plot> {
   all_plots.filter(plot => @is_bed(plot))
 }
 
+// The patch has no tree in it, and nothing outside the fence.
+pub spec fn Garden.holds(self, patch: Patch) -> Bool {
+  every plot: Plot {
+    if patch[plot] { @is_bed(plot) }
+  }
+}
+
 pub fn Garden.blank_shading(self) -> Shading {
+  claim every plot: Plot {
+    result[plot] == if @is_bed(plot) { Shade.undecided } else { :spared }
+  }
+
   var shading = [Shade.spared; plot_count]
   for plot in @beds() { shading[plot] = :undecided }
   shading

@@ -18,6 +18,8 @@ pub data Tally { least: Size, most: Size }
 
 pub fn Tally.allows(self, count: Int) -> Bool { @least <= count <= @most }
 
+pub fn Witness.family_number(self) -> Size { @who / max_members }
+
 pub fn Witness.true_count(self, patch: Patch) -> Size { @sees.count(plot => patch[plot]) }
 
 pub fn Witness.is_right(self, patch: Patch) -> Bool { @true_count(patch) == @count }

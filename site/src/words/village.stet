@@ -12,7 +12,7 @@ pub table Family | surname: Str | first_names: Str {
   hobnail        | "Hobnail"    | "Hetty Hugh Hilda Hal"
 }
 
-pub fn family_of(witness: Witness) -> Family { Family.all[witness.who / max_members] }
+pub fn family_of(witness: Witness) -> Family { Family.all[witness.family_number()] }
 
 pub fn first_name(witness: Witness) -> Text {
   family_of(witness).first_names.words().list()[witness.who % max_members]
