@@ -13,7 +13,13 @@ pub type CaseNumber = Int where 1 <= it <= max_case_number
 
 pub type Docket = chapter(ChapterNumber) | sitting(Court, CaseNumber) | daily(time.Date)
 
-pub data Brief { charge: Text, lesson: Text, epilogue: Text, case: Case }
+pub type Brief {
+  pub readonly charge: Text,
+  pub readonly lesson: Text,
+  pub readonly epilogue: Text,
+  pub readonly case: Case,
+}
+  claim has_one_answer(@case)
 
 // This gives "3", "high-1234" or "2027-01-08".
 pub fn Docket.id(self) -> Text {
@@ -49,23 +55,22 @@ pub fn Docket.next(self) -> Docket {
 
 // For a case that isn't in the casebook, this can take a second or more.
 pub fn Docket.brief(self) -> Brief {
-  claim has_one_answer(result.case)
-
-  brief = @draft_brief()
-  if not brief.case.is_fair() { panic("this case can't be reasoned out") }
-  brief
-}
-
-fn Docket.draft_brief(self) -> Brief {
   match self {
     :chapter(number) => {
       Chapter { charge, lesson, epilogue, sketch, .. } = chapters[number - 1]
       case = read_sketch(sketch) else panic("a case in the casebook breaks a rule")
-      Brief { charge, lesson, epilogue, case }
+      Brief { charge, lesson, epilogue, case: vetted(case) }
     }
     :sitting(court, number) => fresh_brief(court, number)
     :daily(date) => fresh_brief(court_on(date), seed_on(date))
   }
+}
+
+fn vetted(take case: Case) -> Case {
+  claim has_one_answer(result)
+
+  if not case.is_fair() { panic("this case can't be reasoned out") }
+  case
 }
 
 // The daily cases get harder from Monday to Sunday.
@@ -121,7 +126,7 @@ fn fresh_brief(court: Court, seed: Int) -> Brief {
       "Order! Plain steps will settle this one. Look for someone who counts more than they can see."
     },
     epilogue: pick(endings, seed),
-    case,
+    case: vetted(case),
   }
 }
 

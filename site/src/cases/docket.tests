@@ -31,6 +31,14 @@ test "any court's address opens a case" (court: Court, number: CaseNumber) {
   expect docket.brief().case.evidence.garden.size == court.recipe().size
 }
 
+test "a fresh case's epilogue goes with its verdict" {
+  // The pig trampled the first of these, and the goat the second.
+  expect Docket.sitting(:petty, 1).brief().epilogue
+    == "The pig asks for eleven other cabbages to be taken into account."
+  expect Docket.daily(time.Date { year: 2027, month: 1, day: 8 }).brief().epilogue
+    == "The goat is led away, chewing the summons."
+}
+
 test "the daily cases get harder from Monday to Sunday" {
   week = List.filled_by(7, day => court_on(time.Date { year: 2027, month: 1, day: 4 + day }).name)
   expect week.join(" ") == "petty petty quarter quarter assizes assizes high"

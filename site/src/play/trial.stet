@@ -1,6 +1,6 @@
 // A case that's being played. Every change that the player makes goes through here.
 import extra/undo
-import ../rules/case { Case }
+import ../rules/case { Case, has_one_answer }
 import ../rules/evidence {
   Objection, Ruling, Verdict, is_solution, leaves_nothing_out, names_a_member,
 }
@@ -25,6 +25,13 @@ pub type Trial {
   history: undo.History<Notes>,
   stroke: Stroke? = none,
 }
+  claim has_one_answer(@case)
+  // Trees, and plots outside the fence, are never shaded.
+  claim every plot: Plot {
+    @case.evidence.garden.is_bed(plot) or @notes.shading[plot] == :spared
+  }
+  // A verdict is only ever given on what really happened.
+  claim if @ruling is some(:verdict(_)) { patch_of(@notes.shading) == @case.damage }
   // For as long as there's a verdict, it follows from the patch that's shaded.
   claim if @ruling is some(:verdict(verdict)) {
     is_solution(@case.evidence, patch_of(@notes.shading))
@@ -40,17 +47,21 @@ pub type Trial {
   claim @ruling is none or @stroke is none
 
 pub fn Trial.new(take case: Case) -> Trial {
+  proved require has_one_answer(case)
+  claim result.case == case
+
   notes = Notes.blank(case.evidence.garden)
   Trial { case, notes, history: undo.History<Notes>.new() }
 }
 
 // Saved progress may have been edited, so only its beds are read, and its verdict is heard again.
 pub fn Trial.resume(take case: Case, progress: Progress?) -> Trial {
+  proved require has_one_answer(case)
+  claim result.case == case
+
   var trial = Trial(case)
   saved = progress else return trial
-  var notes = Notes { ..trial.notes, marks: saved.notes.marks }
-  for plot in trial.case.evidence.garden.beds() { notes.shading[plot] = saved.notes.shading[plot] }
-  trial.show(notes)
+  trial.show(saved.notes)
   trial.has_had_hint = saved.has_had_hint
   if saved.verdict is not none { trial.rest() }
   trial
@@ -61,6 +72,10 @@ pub fn Trial.progress(self) -> Progress {
 }
 
 pub fn Trial.verdict(self) -> Verdict? {
+  // The pig is convicted only of its own damage, and cleared only of the goat's.
+  claim if result == :guilty { @case.damage[@case.evidence.garden.sty_gate()] }
+  claim if result == :not_guilty { @case.damage[@case.evidence.garden.shed_gate()] }
+
   if @ruling is some(:verdict(verdict)) { verdict } else { none }
 }
 
@@ -153,16 +168,17 @@ pub fn Trial.disputed_plots(self) -> List<Plot> {
 }
 
 // Makes one change that can be undone.
-fn Trial.revise(edit self, take notes: Notes) {
+fn Trial.revise(edit self, notes: Notes) {
   if notes == @notes { return }
   @history.record(@notes)
   @show(notes)
 }
 
-fn Trial.show(edit self, take notes: Notes) {
+// Only the beds are copied, wherever the notes came from.
+fn Trial.show(edit self, notes: Notes) {
   @ruling = none
   @hint = none
-  @notes = notes
+  @notes = Notes { ..notes, shading: @case.evidence.garden.beds_only(notes.shading) }
   @stroke = none
 }
 
@@ -204,12 +220,12 @@ pub fn Trial.mark(edit self, witness: Witness, mark: Mark) {
 }
 
 pub fn Trial.undo(edit self) {
-  var notes = @notes
+  var notes = copy @notes
   if @history.undo(edit notes) { @show(notes) }
 }
 
 pub fn Trial.redo(edit self) {
-  var notes = @notes
+  var notes = copy @notes
   if @history.redo(edit notes) { @show(notes) }
 }
 
@@ -232,6 +248,7 @@ pub fn Trial.can_follow_hint(self) -> Bool { @hint is some(hint) and hint.move()
 // Puts the shaded patch to the court. A verdict fills in the remaining plots and every mark.
 pub fn Trial.rest(edit self) {
   claim @is_over() == is_solution(@case.evidence, patch_of(old @notes.shading))
+  claim @is_over() == (patch_of(old @notes.shading) == @case.damage)
 
   patch = patch_of(@notes.shading)
   ruling = @case.evidence.rule_on(patch)

@@ -59,9 +59,20 @@ pub fn Garden.blank_shading(self) -> Shading {
     result[plot] == if @is_bed(plot) { Shade.undecided } else { :spared }
   }
 
-  var shading = [Shade.spared; plot_count]
-  for plot in @beds() { shading[plot] = :undecided }
-  shading
+  @beds_only([Shade.undecided; plot_count])
+}
+
+pub fn Garden.beds_only(self, shading: Shading) -> Shading {
+  claim every plot: Plot {
+    result[plot] == if @is_bed(plot) { shading[plot] } else { :spared }
+  }
+
+  var kept = [Shade.spared; plot_count]
+  for plot in 0..plot_count {
+    if @is_bed(plot) { kept[plot] = shading[plot] }
+  }
+
+  kept
 }
 
 // The path runs right round the garden, just outside the fence.

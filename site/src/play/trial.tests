@@ -1,0 +1,87 @@
+import ../cases/docket { Docket }
+import ../rules/plots { all_plots, plot_count, plot_name }
+
+// The first case has a tree on B3, and the goat did it.
+const answer = "C1 C2 D2 C3 D3 C4"
+
+fn first_case() -> Case { Docket.chapter(1).brief().case }
+
+fn plots_named(names: Str) -> List<Plot> { all_plots.filter(it => names.contains(plot_name(it))) }
+
+fn trampled(trial: Trial) -> Text {
+  all_plots.filter(it => trial.notes.shading[it] == :trampled).map(plot_name).join(" ")
+}
+
+test "an edited save can't shade a tree or a plot outside the fence, or choose its verdict" {
+  case = first_case()
+  notes = Notes.blank(case.evidence.garden).after(:shade(plots_named("{answer} B3 G7"), :trampled))
+  trial = Trial.resume(case, Progress { notes, has_had_hint: false, verdict: :guilty })
+  expect trampled(trial) == answer and trial.verdict() == :not_guilty
+}
+
+test "a stroke passes over a tree, and stops at the fence" {
+  [a3, b3, g3] = plots_named("A3 B3 G3") else panic("those are three plots")
+  var trial = Trial(first_case())
+  trial.begin_stroke(each(b3, g3), :trampled)
+  expect trial.is_blank()
+  trial.begin_stroke(a3, :trampled)
+  trial.extend_stroke(g3)
+  expect trampled(trial) == "A3 C3 D3"
+}
+
+type Play =
+  | press(Plot, Shade)
+  | drag(Plot)
+  | release
+  | mark(u8, Mark)
+  | undo
+  | redo
+  | start_over
+  | hint
+  | rest
+  | reload
+  | draw_the_answer
+
+fn make_play(edit trial: Trial, play: Play) {
+  witnesses = trial.case.evidence.witnesses()
+  match play {
+    :press(plot, brush) => trial.begin_stroke(plot, brush)
+    :drag(plot) => trial.extend_stroke(plot)
+    :release => trial.end_stroke()
+    :mark(which, mark) => trial.mark(witnesses[which % witnesses.size], mark)
+    :undo => trial.undo()
+    :redo => trial.redo()
+    :start_over => trial.start_over()
+    :hint => trial.use_hint()
+    :rest => trial.rest()
+    :reload => trial = Trial.resume(trial.case, trial.progress())
+    :draw_the_answer => for plot in 0..plot_count {
+      if (trial.notes.shading[plot] == :trampled) != plots_named(answer).has(plot) {
+        trial.begin_stroke(plot, :trampled)
+      }
+    }
+  }
+}
+
+test "after any play, a reload loses nothing, and a change can be undone and redone" (
+  plays: List<Play>,
+) {
+  case = first_case()
+  var trial = Trial(case)
+  for play in plays + [:start_over, :draw_the_answer, :rest] {
+    before = copy trial.notes
+    make_play(edit trial, play)
+    expect Trial.resume(case, trial.progress()).progress() == trial.progress()
+
+    after = copy trial.notes
+    if play is :press(_, _) | :mark(_, _) | :start_over | :hint and after != before {
+      var undone = copy trial
+      undone.undo()
+      expect undone.notes == before
+      undone.redo()
+      expect undone.notes == after
+    }
+  }
+
+  expect trial.verdict() == :not_guilty
+}
