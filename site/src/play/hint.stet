@@ -1,8 +1,9 @@
 // The clerk's advice, which starts from wherever the player has got to.
 import ../rules/case { Case }
-import ../rules/notes { Move, Notes, true_mark }
-import ../rules/plots { Plot, Shade, all_plots, shade_in }
+import ../rules/notes { Move, Notes, corrected, true_mark }
+import ../rules/plots { Plot, Shade, all_plots, can_become, shade_in, shading_of }
 import ../rules/solver { Argument, next_argument }
+import ../rules/truth { Truth, is_possible }
 import ../rules/witness { Witness }
 
 pub type Hint =
@@ -12,8 +13,37 @@ pub type Hint =
   | tip_off(Plot, Shade)
   | finished
 
+spec fn has_slip(notes: Notes, case: Case) -> Bool {
+  not can_become(notes.shading, case.damage) or any witness in case.evidence.witnesses() {
+    notes.mark_on(witness) != :unmarked
+      and notes.mark_on(witness) != true_mark(witness, case.damage)
+  }
+}
+
+// The move writes down only what really happened.
+spec fn is_right_move(move: Move, case: Case) -> Bool {
+  match move {
+    :shade(plots, shade) => every plot in plots { shade == shade_in(case.damage, plot) }
+    :mark(marked, mark) => every witness in case.evidence.witnesses() {
+      if marked.any(it => it.who == witness.who) { mark == true_mark(witness, case.damage) }
+    }
+  }
+}
+
 // Slips are pointed out first, since anything at all can be argued from one.
 pub fn hint_for(case: Case, notes: Notes) -> Hint {
+  claim (result is :wrong_plot(_) | :wrong_mark(_)) == has_slip(notes, case)
+
+  // The clerk never misleads.
+  claim match result {
+    :wrong_plot(plot) => notes.shading[plot] == shade_in(case.damage, plot).opposite()
+    :wrong_mark(witness) => notes.mark_on(witness) != :unmarked
+      and notes.mark_on(witness) != true_mark(witness, case.damage)
+    :argument(argument) => is_right_move(argument.move(), case)
+    :tip_off(plot, shade) => shade == shade_in(case.damage, plot)
+    :finished => notes.shading == shading_of(case.damage)
+  }
+
   for plot in all_plots {
     shade = notes.shading[plot]
     if shade != :undecided and shade != shade_in(case.damage, plot) { return :wrong_plot(plot) }
@@ -25,6 +55,16 @@ pub fn hint_for(case: Case, notes: Notes) -> Hint {
   }
 
   open = notes.shading.find(:undecided) else return :finished
+
+  // With no slip in the notes, the solver's arguments hold for what really happened.
+  spec witnesses = case.evidence.witnesses()
+  prove every a in witnesses {
+    every b in witnesses { a.who != b.who or a == b }
+  }
+
+  spec truth = Truth { patch: case.damage, marks: corrected(notes.marks, witnesses, case.damage) }
+  prove every witness in witnesses { truth.marks[witness.who] == true_mark(witness, case.damage) }
+  prove is_possible(truth, case.evidence, notes)
 
   // A player who has gone their own way might reach a place from which no short argument leads on.
   :argument(

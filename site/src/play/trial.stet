@@ -4,7 +4,7 @@ import ../rules/case { Case, has_one_answer }
 import ../rules/evidence {
   Objection, Ruling, Verdict, is_solution, leaves_nothing_out, names_a_member,
 }
-import ../rules/notes { Mark, Notes, true_marks }
+import ../rules/notes { Mark, Notes, corrected, true_mark }
 import ../rules/plots {
   Patch, Plot, Shade, Shading, Spot, can_become, patch_of, shading_of, spot_of,
 }
@@ -249,6 +249,11 @@ pub fn Trial.can_follow_hint(self) -> Bool { @hint is some(hint) and hint.move()
 pub fn Trial.rest(edit self) {
   claim @is_over() == is_solution(@case.evidence, patch_of(old @notes.shading))
   claim @is_over() == (patch_of(old @notes.shading) == @case.damage)
+  claim if @is_over() {
+    every witness in @case.evidence.witnesses() {
+      @notes.mark_on(witness) == true_mark(witness, @case.damage)
+    }
+  }
 
   patch = patch_of(@notes.shading)
   ruling = @case.evidence.rule_on(patch)
@@ -256,7 +261,7 @@ pub fn Trial.rest(edit self) {
   if ruling is :verdict(_) {
     notes = Notes {
       shading: shading_of(patch),
-      marks: true_marks(@case.evidence.witnesses(), patch),
+      marks: corrected(@notes.marks, @case.evidence.witnesses(), patch),
     }
 
     @history.clear()

@@ -1,5 +1,5 @@
 import ./evidence { Evidence, is_solution }
-import ./notes { Notes, true_marks }
+import ./notes { Notes, corrected }
 import ./plots { Patch, can_become, shading_of }
 import ./solver { solve }
 import ./staging {
@@ -50,7 +50,7 @@ pub fn Case.is_fair(self) -> Bool {
   prove every patch: Patch {
     if @evidence.garden.holds(patch) and is_solution(@evidence, patch) {
       is_possible(
-        Truth { patch, marks: true_marks(witnesses, patch) },
+        Truth { patch, marks: corrected(Notes.blank(@evidence.garden).marks, witnesses, patch) },
         @evidence,
         Notes.blank(@evidence.garden),
       )

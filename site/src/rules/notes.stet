@@ -2,7 +2,7 @@
 import ./garden { Garden }
 import ./plots { Patch, Plot, Shade, Shading }
 import ./truth { Truth, agrees_with, is_sound }
-import ./witness { Witness, villager_count }
+import ./witness { Villager, Witness, villager_count }
 
 pub type Mark = unmarked | reliable | mistaken
 
@@ -50,14 +50,19 @@ pub fn true_mark(witness: Witness, patch: Patch) -> Mark {
   if witness.is_right(patch) { :reliable } else { :mistaken }
 }
 
-pub fn true_marks(witnesses: [Witness], patch: Patch) -> Marks {
+// Puts these witnesses' marks right, and leaves any others.
+pub fn corrected(marks: Marks, witnesses: [Witness], patch: Patch) -> Marks {
   claim every witness in witnesses {
     any namesake in witnesses {
       namesake.who == witness.who and result[witness.who] == true_mark(namesake, patch)
     }
   }
 
-  var marks = [Mark.unmarked; villager_count]
-  for witness in witnesses { marks[witness.who] = true_mark(witness, patch) }
-  marks
+  claim every who: Villager {
+    result[who] == marks[who] or witnesses.any(it => it.who == who)
+  }
+
+  var revised = marks
+  for witness in witnesses { revised[witness.who] = true_mark(witness, patch) }
+  revised
 }
