@@ -59,3 +59,10 @@ test "the patch can't reach both gates, and an animal worries when it reaches th
   expect objections(tab) == ["The patch can’t reach both the sty and the shed."]
   expect highlighted(tab, "disputed") == "D2 D4"
 }
+
+test "the patch has to reach a gate, and no witness is blamed if it can't" {
+  tab = open_tab("/")
+  spare(tab, "D2 D4")
+  expect objections(tab) == ["The patch has to reach the sty or the shed."]
+  expect highlighted(tab, "disputed") == "D2 D4" and tab.count(css(".witness.disputed")) == 0
+}

@@ -2,7 +2,9 @@ import random
 import ../cases/casebook { chapters }
 import ../rules/notes { Mark }
 import ../rules/plots { patch_of }
+import ../rules/samples { small_case }
 import ../rules/sketch { read_sketch }
+import ../rules/solver { solve }
 
 test "hints lead from any notes at all to the answer" (chapter: u8, seed: u32) {
   case =
@@ -23,4 +25,12 @@ test "hints lead from any notes at all to the answer" (chapter: u8, seed: u32) {
   }
 
   expect hint_for(case, notes) == :finished and patch_of(notes.shading) == case.damage
+}
+
+test "where no argument leads on, the clerk gives a plot away" {
+  // This case has more than one answer, so the arguments run out with A1 still undecided.
+  case = small_case()
+  notes = solve(case.evidence, 9).notes
+  expect hint_for(case, notes) == :tip_off(0, :spared)
+  expect hint_for(case, notes).move() == :shade([0], :spared)
 }
