@@ -144,7 +144,6 @@ pub proof fn someone_is_disputed(trial: Trial) {
 
   // Each objection is true of the patch that's drawn, and so names someone in its household.
   drawn = patch_of(trial.notes.shading)
-  prove can_become(trial.shading_in_court(), drawn)
   prove every objection in trial.objections() {
     if objection is :testimony(household, _) {
       any member in household.members { objection.is_against(member) }

@@ -106,6 +106,7 @@ pub fn Evidence.objections(self, shading: Shading) -> List<Objection> {
         household.contradiction(shading) is none
       }
     } by {
+      // However the undecided plots turn out, each count stays within its range.
       no_false_alarm(household, shading, patch)
     }
 

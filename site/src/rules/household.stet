@@ -67,6 +67,8 @@ pub fn Household.contradiction(self, shading: Shading) -> Contradiction? {
   }
 
   wrong = @members.filter(it => not it.can_be_right(shading))
+
+  // A tally runs from the least damage that the shading allows to the most.
   prove every member in @members {
     member.tally(shading).least == member.true_count(patch_of(shading))
       and member.tally(shading).most == member.true_count(room_in(shading))
@@ -83,9 +85,6 @@ pub fn Household.contradiction(self, shading: Shading) -> Contradiction? {
   }
 
   if wrong is [first, second, ..] {
-    prove @members.has(first) and not first.can_be_right(shading)
-    prove @members.has(second) and not second.can_be_right(shading)
-    prove wrong.count(it => it == first) <= @members.count(it => it == first)
     prove first != second or wrong.count(it => it == first) > 1
     return :two_mistakes(first, second)
   }

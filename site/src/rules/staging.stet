@@ -34,7 +34,7 @@ pub spec fn has_a_hat_per_household(evidence: Evidence) -> Bool {
   every here, household in evidence.households {
     every there, other in evidence.households {
       every a in household.members {
-        every b in other.members { dress_alike(a, b) == (here == there) }
+        every b in other.members { (a.family_number() == b.family_number()) == (here == there) }
       }
     }
   }
