@@ -68,6 +68,12 @@ pub fn next_argument(
   for household in evidence.households {
     for witness in household.members {
       if notes.mark_on(witness) != :unmarked { continue }
+
+      // A witness is one or the other, so ruling out either settles it.
+      prove every truth: Truth {
+        if is_possible(truth, evidence, notes) { truth.marks[witness.who] is :reliable | :mistaken }
+      }
+
       if refute(evidence, notes, witness, :reliable) is some(it) { return :cross_examination(it) }
       if refute(evidence, notes, witness, :mistaken) is some(it) { return :cross_examination(it) }
     }
@@ -82,6 +88,8 @@ fn refute(evidence: Evidence, notes: Notes, witness: Witness, supposed: Mark) ->
       truth.marks[witness.who] != supposed
     }
   }
+
+  claim if result is some(it) { it.witness == witness and it.supposed == supposed }
 
   var imagined = copy notes
   imagined.make(:mark([witness], supposed))
