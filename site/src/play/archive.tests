@@ -1,3 +1,4 @@
+import time
 import ../rules/samples { small_case }
 
 fn progress(verdict: Verdict?, has_had_hint: Bool = false) -> Progress {
@@ -28,4 +29,15 @@ test "an open case is resumed, and after a closed one comes the first that isn't
   expect archive.case_to_resume() == :chapter(2)
   for number in 1..=12 { archive.record(:chapter(number), progress(:guilty)) }
   expect archive.case_to_resume() == :sitting(:high, 1)
+}
+
+test "a case that's left half solved is still adjourned after two months of daily cases" {
+  var archive = Archive {}
+  archive.record(:sitting(:high, 7), progress(none))
+  for day in 0..60 {
+    date = time.Date { year: 2027, month: 1, day: 1 }.plus_days(day) else panic("that's a date")
+    archive.record(:daily(date), progress(:guilty))
+  }
+
+  expect archive.adjourned() == [:sitting(:high, 7)]
 }
