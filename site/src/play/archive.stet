@@ -30,6 +30,15 @@ pub fn Archive.chapters_won(self) -> Int {
 }
 
 pub fn Archive.record(edit self, docket: Docket, progress: Progress) {
+  claim @files.last() is some(file) and file.id == docket.id() and file.progress == progress
+
+  // Saving one case never costs the player unfinished work on another, or any of the casebook.
+  claim every file in old @files {
+    if file.progress.verdict is none or Docket.from_id(file.id) is some(:chapter(_)) {
+      file.id == docket.id() or @files.has(file)
+    }
+  }
+
   id = docket.id()
   win = @win(docket)
     else progress.verdict.map(verdict => Win { verdict, was_unaided: not progress.has_had_hint })
