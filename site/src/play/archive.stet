@@ -5,7 +5,8 @@ import ../cases/docket { Docket }
 import ../rules/evidence { Verdict }
 import ../rules/notes { Notes }
 
-// The casebook's files are kept for good, along with this many of the latest others.
+// The casebook's files and unfinished ones are kept for good, along with this many of the latest
+// others.
 const max_other_files = 50
 
 pub data Progress { notes: Notes, has_had_hint: Bool, verdict: Verdict? }
@@ -45,10 +46,14 @@ pub fn Archive.record(edit self, docket: Docket, progress: Progress) {
   @files.retain(it => it.id != id)
   @files.push(CaseFile { id, progress, win })
 
-  if @files.count(is_outside_casebook) > max_other_files
-      and @files.find_where(is_outside_casebook) is some(oldest) {
+  if @files.count(can_be_forgotten) > max_other_files
+      and @files.find_where(can_be_forgotten) is some(oldest) {
     _ = @files.remove(oldest)
   }
+}
+
+fn can_be_forgotten(file: CaseFile) -> Bool {
+  file.progress.verdict is not none and is_outside_casebook(file)
 }
 
 fn is_outside_casebook(file: CaseFile) -> Bool { Docket.from_id(file.id) is not some(:chapter(_)) }

@@ -14,10 +14,10 @@ test "the first win stands, however the case is replayed" {
   expect archive.win(:chapter(2)) == Win { verdict: :guilty, was_unaided: false }
 }
 
-test "the oldest generated cases are forgotten, but never the casebook's" {
+test "the oldest closed cases are forgotten, but never the casebook's" {
   var archive = Archive {}
   archive.record(:chapter(1), progress(:not_guilty))
-  for number in 1..=52 { archive.record(:sitting(:petty, number), progress(none)) }
+  for number in 1..=52 { archive.record(:sitting(:petty, number), progress(:guilty)) }
   expect archive.files.size == 51 and archive.files[..2].map(it => it.id) == ["1", "petty-3"]
 }
 
