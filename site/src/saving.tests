@@ -98,3 +98,13 @@ test "the game can be played when storage is garbled or full" {
   trample(tab, "A1 B1")
   expect trampled(tab) == "A1 B1"
 }
+
+test "an open case keeps its shading and its undo when storage is cleared, and is saved again" {
+  tab = open_tab("/")
+  trample(tab, "A1 B1")
+  tab.store(:local, key, none)
+  expect trampled(tab) == "A1 B1"
+  tab.click("Undo")
+  tab.reload()
+  expect trampled(tab) == "A1"
+}
