@@ -1,5 +1,5 @@
-import test_tabs { css, open_tab, wait }
-import ./player { first_answer, spare, spared, trample, trampled, witness }
+import test_tabs { BrowserTab, css, open_tab, wait }
+import ./player { first_answer, plot, spare, spared, trample, trampled, witness }
 
 with test_tabs
 
@@ -107,4 +107,34 @@ test "an open case keeps its shading and its undo when storage is cleared, and i
   tab.click("Undo")
   tab.reload()
   expect trampled(tab) == "A1"
+}
+
+type Bed = a1 | b1 | c1
+
+type Happening = here(Bed) | in_another_case(Bed) | storage_is(Text?) | archive_is_emptied
+type Happenings = List<Happening> where it.size <= 8
+
+fn toggle(tab: BrowserTab, bed: Bed) { tab.press_in(plot(bed.name.upper_ascii()), "t") }
+
+fn names_of(beds: [Bed]) -> Text { beds.map(it => it.name.upper_ascii()).sorted().join(" ") }
+
+test "only work on a case changes its garden, whatever else happens to storage" (
+  happenings: Happenings,
+) {
+  (tab, other) = (open_tab("/?case=1"), open_tab("/?case=2"))
+  toggle(tab, :a1)
+  var shaded: List<Bed> = [:a1]
+  for happening in happenings {
+    match happening {
+      :here(bed) => {
+        toggle(tab, bed)
+        if shaded.has(bed) { shaded.retain(it => it != bed) } else { shaded.push(bed) }
+      }
+      :in_another_case(bed) => toggle(other, bed)
+      :storage_is(text) => tab.store(:local, key, text)
+      :archive_is_emptied => tab.store(:local, key, `{"files": []}`)
+    }
+
+    expect trampled(tab) == names_of(shaded)
+  }
 }
