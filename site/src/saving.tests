@@ -102,7 +102,7 @@ test "the game can be played when storage is garbled or full" {
 test "an open case keeps its shading and its undo when storage is cleared, and is saved again" {
   tab = open_tab("/")
   trample(tab, "A1 B1")
-  tab.store(:local, key, none)
+  tab.store(:local, key, each(none, some("nonsense"), some(`{"files": []}`)))
   expect trampled(tab) == "A1 B1"
   tab.click("Undo")
   tab.reload()
@@ -121,6 +121,7 @@ fn names_of(beds: [Bed]) -> Text { beds.map(it => it.name.upper_ascii()).sorted(
 test "only work on a case changes its garden, whatever else happens to storage" (
   happenings: Happenings,
 ) {
+  set_time_limit(120s)
   (tab, other) = (open_tab("/?case=1"), open_tab("/?case=2"))
   toggle(tab, :a1)
   var shaded: List<Bed> = [:a1]

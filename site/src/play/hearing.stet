@@ -32,6 +32,8 @@ pub view Hearing(docket: Docket, brief: Brief) {
   task follow_other_tabs {
     restart on saves.outside_changes
 
+    // If the file has gone, this tab has the only copy of the work.
+    if saves.progress_on(docket) is none { return }
     saved = saved_trial(docket, brief)
     if saved.progress() != @progress { @trial = saved }
   }
