@@ -139,3 +139,22 @@ test "only work on a case changes its garden, whatever else happens to storage" 
     expect trampled(tab) == names_of(shaded)
   }
 }
+
+// The tabs are in two browsers, so that `tab` isn't told of what `other` does, as if it were
+// asleep.
+fn work_unheard(tab: BrowserTab, other: BrowserTab, work: fn()) {
+  other.store(:local, key, tab.stored(:local, key))
+  work()
+  tab.store(:local, key, other.stored(:local, key), is_heard: false)
+}
+
+test "a tab that missed another's work on its case catches up, and doesn't save over it" {
+  (tab, other) = (open_tab("/"), open_tab("/", browser: "other"))
+  toggle(tab, :a1)
+  work_unheard(tab, other, () => toggle(other, :b1))
+  toggle(tab, :c1)
+  expect trampled(tab) == "A1 B1"
+  toggle(tab, :c1)
+  tab.reload()
+  expect trampled(tab) == "A1 B1 C1"
+}
