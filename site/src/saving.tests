@@ -116,7 +116,9 @@ type Happenings = List<Happening> where it.size <= 8
 
 fn toggle(tab: BrowserTab, bed: Bed) { tab.press_in(plot(bed.name.upper_ascii()), "t") }
 
-fn names_of(beds: [Bed]) -> Text { beds.map(it => it.name.upper_ascii()).sorted().join(" ") }
+fn toggled(beds: [Bed], bed: Bed) -> List<Bed> { Bed.all.filter(it => beds.has(it) != (it == bed)) }
+
+fn names_of(beds: [Bed]) -> Text { beds.map(it => it.name.upper_ascii()).join(" ") }
 
 test "only work on a case changes its garden, whatever else happens to storage" (
   happenings: Happenings,
@@ -129,7 +131,7 @@ test "only work on a case changes its garden, whatever else happens to storage" 
     match happening {
       :here(bed) => {
         toggle(tab, bed)
-        if shaded.has(bed) { shaded.retain(it => it != bed) } else { shaded.push(bed) }
+        shaded = toggled(shaded, bed)
       }
       :in_another_case(bed) => toggle(other, bed)
       :storage_is(text) => tab.store(:local, key, text)
@@ -140,21 +142,47 @@ test "only work on a case changes its garden, whatever else happens to storage" 
   }
 }
 
-// The tabs are in two browsers, so that `tab` isn't told of what `other` does, as if it were
-// asleep.
-fn work_unheard(tab: BrowserTab, other: BrowserTab, work: fn()) {
+// The tabs are in two browsers, so that `tab` can miss what `other` saves, as if it were asleep.
+fn toggle_in_other(tab: BrowserTab, other: BrowserTab, bed: Bed, is_heard: Bool) {
   other.store(:local, key, tab.stored(:local, key))
-  work()
-  tab.store(:local, key, other.stored(:local, key), is_heard: false)
+  toggle(other, bed)
+  tab.store(:local, key, other.stored(:local, key), is_heard: is_heard)
 }
 
 test "a tab that missed another's work on its case catches up, and doesn't save over it" {
   (tab, other) = (open_tab("/"), open_tab("/", browser: "other"))
   toggle(tab, :a1)
-  work_unheard(tab, other, () => toggle(other, :b1))
+  toggle_in_other(tab, other, :b1, is_heard: false)
   toggle(tab, :c1)
   expect trampled(tab) == "A1 B1"
   toggle(tab, :c1)
   tab.reload()
   expect trampled(tab) == "A1 B1 C1"
+}
+
+type Turn = here(Bed) | heard(Bed) | unheard(Bed)
+type Turns = List<Turn> where it.size <= 6
+
+test "a move is saved just when it was made on the garden that was last saved" (turns: Turns) {
+  set_time_limit(120s)
+  (tab, other) = (open_tab("/"), open_tab("/", browser: "other"))
+  var saved = List<Bed>(), shown = List<Bed>()
+  for turn in turns {
+    match turn {
+      :here(bed) => {
+        toggle(tab, bed)
+        if shown == saved { saved = toggled(saved, bed) }
+      }
+      :heard(bed) | :unheard(bed) => {
+        toggle_in_other(tab, other, bed, is_heard: turn is :heard(_))
+        saved = toggled(saved, bed)
+      }
+    }
+
+    if turn is not :unheard(_) { shown = saved }
+    expect trampled(tab) == names_of(shown)
+  }
+
+  tab.reload()
+  expect trampled(tab) == names_of(saved)
 }
