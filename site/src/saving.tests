@@ -34,6 +34,11 @@ test "a verdict outlasts a reload, but only if the saved patch earns it" {
   tab.store(:local, key, saved.replace("spared", "trampled"))
   tab.reload()
   expect tab.count(css(".verdict")) == 0 and tab.count(css(".bed-trampled")) == 15
+
+  // The edited save isn't mistaken for another tab's work.
+  trample(tab, "A1")
+  tab.reload()
+  expect tab.count(css(".bed-trampled")) == 14
 }
 
 // This is what the first version of the game saved, six hints into the case.
@@ -185,4 +190,12 @@ test "a move is saved just when it was made on the garden that was last saved" (
 
   tab.reload()
   expect trampled(tab) == names_of(saved)
+}
+
+test "a first move is kept if another tab has only shaded a plot and rubbed it out" {
+  (tab, other) = (open_tab("/"), open_tab("/", browser: "other"))
+  for _ in 0..2 { toggle_in_other(tab, other, :c1, is_heard: false) }
+  toggle(tab, :a1)
+  tab.reload()
+  expect trampled(tab) == "A1"
 }

@@ -24,6 +24,8 @@ pub fn Archive.file(self, docket: Docket) -> CaseFile? {
   @files.first_where(it => it.id == docket.id())
 }
 
+pub fn Archive.progress_on(self, docket: Docket) -> Progress? { (try @file(docket)).progress }
+
 pub fn Archive.win(self, docket: Docket) -> Win? { (try @file(docket)).win }
 
 pub fn Archive.chapters_won(self) -> Int {

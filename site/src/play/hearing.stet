@@ -26,7 +26,9 @@ pub view Hearing(docket: Docket, brief: Brief) {
   task save_progress {
     restart on @progress
 
-    if @progress != saved_trial(docket, brief).progress() { saves.save(docket, @progress) }
+    if @progress == saved_trial(docket, brief).progress() { return }
+    seen = saves.progress_on(docket) else Trial(brief.case).progress()
+    saves.save(docket, seen, @progress)
   }
 
   task follow_other_tabs {
