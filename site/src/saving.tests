@@ -128,7 +128,6 @@ fn names_of(beds: [Bed]) -> Text { beds.map(it => it.name.upper_ascii()).join(" 
 test "only work on a case changes its garden, whatever else happens to storage" (
   happenings: Happenings,
 ) {
-  set_time_limit(120s)
   (tab, other) = (open_tab("/?case=1"), open_tab("/?case=2"))
   toggle(tab, :a1)
   var shaded: List<Bed> = [:a1]
@@ -169,7 +168,6 @@ type Turn = here(Bed) | heard(Bed) | unheard(Bed)
 type Turns = List<Turn> where it.size <= 6
 
 test "a move is saved just when it was made on the garden that was last saved" (turns: Turns) {
-  set_time_limit(120s)
   (tab, other) = (open_tab("/"), open_tab("/", browser: "other"))
   var saved = List<Bed>(), shown = List<Bed>()
   for turn in turns {
