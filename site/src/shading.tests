@@ -93,3 +93,23 @@ test "a drag ends if it's undone partway, or let go outside the garden" {
   tab.hover(plot("D2"))
   expect trampled(tab) == "A2"
 }
+
+test "a drag that goes round outside the fence doesn't shade the plots that it went round" {
+  tab = open_tab("/")
+  tab.hover(plot("A1"))
+  tab.pointer_down()
+  tab.point_at(plot("A1"), 20.0, -30.0)
+  tab.point_at(plot("D1"), 20.0, -30.0)
+  tab.point_at(plot("D1"), 20.0, 20.0)
+  tab.pointer_up()
+  expect trampled(tab) == "A1 D1"
+}
+
+test "a quick drag that overshoots the fence shades its row to the end" {
+  tab = open_tab("/")
+  tab.hover(plot("A1"))
+  tab.pointer_down()
+  tab.point_at(plot("D1"), 160.0, 20.0)
+  tab.pointer_up()
+  expect trampled(tab) == "A1 B1 C1 D1"
+}
