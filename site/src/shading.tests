@@ -1,5 +1,7 @@
+import random
 import test_tabs { css, open_tab }
 import ./player { plot, spare, spared, trample, trampled }
+import ./rules/plots { all_plots, plot_name }
 
 with test_tabs
 
@@ -112,4 +114,35 @@ test "a quick drag that overshoots the fence shades its row to the end" {
   tab.point_at(plot("D1"), 160.0, 20.0)
   tab.pointer_up()
   expect trampled(tab) == "A1 B1 C1 D1"
+}
+
+// The garden is four plots wide, with a tree on B3. Rows and columns -1 and 4 are outside it.
+test "a drag along any rows and columns shades just the beds that it crosses" {
+  set_time_limit(120s)
+  tab = open_tab("/")
+  width = tab.bounding_box(css(".plots")).width / 4.0
+  var rng = random.new(1)
+  for _ in 0..16 {
+    var column: Int = rng.below(4), row: Int = rng.below(2)
+    var crossed: List<(Int, Int)> = [(row, column)]
+    tab.point_at(css(".plots"), (F64(column) + 0.5) * width, (F64(row) + 0.5) * width)
+    tab.pointer_down()
+    for leg in 0..4 {
+      to = rng.below(6) - 1
+      (to_row, to_column) = if leg % 2 == 0 { (to, column) } else { (row, to) }
+      while (row, column) != (to_row, to_column) {
+        row += (to_row - row).clamp(-1, 1)
+        column += (to_column - column).clamp(-1, 1)
+        crossed.push((row, column))
+      }
+
+      tab.point_at(css(".plots"), (F64(column) + 0.5) * width, (F64(row) + 0.5) * width)
+    }
+
+    tab.pointer_up()
+    beds = all_plots.filter(it => it / 7 < 4 and it % 7 < 4 and plot_name(it) != "B3")
+    expect trampled(tab)
+      == beds.filter(it => crossed.has((it / 7, it % 7))).map(plot_name).join(" ")
+    tab.click("Start over")
+  }
 }
