@@ -23,9 +23,8 @@ pub view PlotButtons(edit trial: Trial, brush: Shade, edit pointed: Plot?) {
   }
 
   fn move(event: PointerEvent) {
-    under = plot_under(@garden, event)
-    if not event.touch { @pointed = under }
-    if @drawing_with == event.id and under is some(plot) { @trial.extend_stroke(plot) }
+    if not event.touch { @pointed = plot_under(@garden, event) }
+    if @drawing_with == event.id and spot_under(@garden, event) is some(spot) { @trial.extend_stroke(spot) }
   }
 
   fn release(event: PointerEvent) {
@@ -99,11 +98,13 @@ fn gate_note(garden: Garden, plot: Plot) -> Str {
   }
 }
 
-fn plot_under(garden: Garden, event: PointerEvent) -> Plot? {
+fn spot_under(garden: Garden, event: PointerEvent) -> Spot? {
   column = try (event.x / event.width * F64(garden.size)).floor().to_int()
   row = try (event.y / event.height * F64(garden.size)).floor().to_int()
-  garden.plot_at(Spot { column, row })
+  Spot { column, row }
 }
+
+fn plot_under(garden: Garden, event: PointerEvent) -> Plot? { garden.plot_at(try spot_under(garden, event)) }
 
 // The arrow keys hop over trees.
 fn next_bed(garden: Garden, from: Plot, heading: Heading) -> Plot? {

@@ -14,7 +14,7 @@ import ./hint { Hint, hint_for }
 
 // A drag of the brush. It only changes plots that are as its first plot was, so a sweep along a row
 // leaves earlier work alone.
-data Stroke { from: Shade, to: Shade, last: Plot }
+data Stroke { from: Shade, to: Shade, last: Spot }
 
 pub type Trial {
   pub readonly case: Case,
@@ -189,20 +189,21 @@ pub fn Trial.begin_stroke(edit self, plot: Plot, brush: Shade) {
   to = if from == brush { Shade.undecided } else { brush }
   @history.record(@notes)
   @show(@notes.after(:shade([plot], to)))
-  @stroke = Stroke { from, to, last: plot }
+  @stroke = Stroke { from, to, last: spot_of(plot) }
 }
 
-// A quick drag skips over plots, so this fills in the line from the last one.
-pub fn Trial.extend_stroke(edit self, plot: Plot) {
+// A quick drag skips over plots, so this fills in the line from where it last was. Either end may
+// be outside the fence.
+pub fn Trial.extend_stroke(edit self, spot: Spot) {
   stroke = @stroke else return
   for crossed in @case.evidence.garden.beds() {
-    if lies_on_line(spot_of(crossed), spot_of(stroke.last), spot_of(plot))
+    if lies_on_line(spot_of(crossed), stroke.last, spot)
         and @notes.shading[crossed] == stroke.from {
       @notes.shading[crossed] = stroke.to
     }
   }
 
-  @stroke = Stroke { ..stroke, last: plot }
+  @stroke = Stroke { ..stroke, last: spot }
 }
 
 // Only a row or a column is filled in, since it isn't plain which plots a slanting line crosses.

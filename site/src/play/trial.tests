@@ -25,7 +25,7 @@ test "a stroke passes over a tree, and stops at the fence" {
   trial.begin_stroke(each(b3, g3), :trampled)
   expect trial.is_blank()
   trial.begin_stroke(a3, :trampled)
-  trial.extend_stroke(g3)
+  trial.extend_stroke(spot_of(g3))
   expect trampled(trial) == "A3 C3 D3"
 }
 
@@ -46,7 +46,7 @@ fn make_play(edit trial: Trial, play: Play) {
   witnesses = trial.case.evidence.witnesses()
   match play {
     :press(plot, brush) => trial.begin_stroke(plot, brush)
-    :drag(plot) => trial.extend_stroke(plot)
+    :drag(plot) => trial.extend_stroke(spot_of(plot))
     :release => trial.end_stroke()
     :mark(which, mark) => trial.mark(witnesses[which % witnesses.size], mark)
     :undo => trial.undo()
