@@ -13,18 +13,18 @@ pub view PlotButtons(edit trial: Trial, brush: Shade, edit pointed: Plot?) {
   var drawing_with: Int? = none
 
   fn press(event: PointerEvent) {
-    if event.button == 1 or (@drawing_with is some(id) and id != event.id) { return }
+    if @drawing_with is some(id) and id != event.id { return }
+    shade = shade_for(event, brush) else return
     plot = plot_under(@garden, event) else return
     @drawing_with = event.id
-    @trial.begin_stroke(
-      plot,
-      if event.button == 2 or event.shift or event.ctrl { brush.opposite() } else { brush },
-    )
+    @trial.begin_stroke(plot, shade)
   }
 
   fn move(event: PointerEvent) {
     if not event.touch { @pointed = plot_under(@garden, event) }
-    if @drawing_with == event.id and spot_under(@garden, event) is some(spot) { @trial.extend_stroke(spot) }
+    if @drawing_with == event.id and spot_under(@garden, event) is some(spot) {
+      @trial.extend_stroke(spot)
+    }
   }
 
   fn release(event: PointerEvent) {
@@ -88,6 +88,11 @@ pub view PlotButtons(edit trial: Trial, brush: Shade, edit pointed: Plot?) {
   </div>
 }
 
+fn shade_for(press: PointerEvent, brush: Shade) -> Shade? {
+  if press.button == 1 { return none }
+  if press.button == 2 or press.shift or press.ctrl { brush.opposite() } else { brush }
+}
+
 fn gate_note(garden: Garden, plot: Plot) -> Str {
   if plot == garden.sty_gate() {
     " by the sty"
@@ -104,7 +109,9 @@ fn spot_under(garden: Garden, event: PointerEvent) -> Spot? {
   Spot { column, row }
 }
 
-fn plot_under(garden: Garden, event: PointerEvent) -> Plot? { garden.plot_at(try spot_under(garden, event)) }
+fn plot_under(garden: Garden, event: PointerEvent) -> Plot? {
+  garden.plot_at(try spot_under(garden, event))
+}
 
 // The arrow keys hop over trees.
 fn next_bed(garden: Garden, from: Plot, heading: Heading) -> Plot? {
