@@ -88,9 +88,13 @@ pub view PlotButtons(edit trial: Trial, brush: Shade, edit pointed: Plot?) {
   </div>
 }
 
+// Only the left and right buttons paint. A finger's touch counts as the left.
 fn shade_for(press: PointerEvent, brush: Shade) -> Shade? {
-  if press.button == 1 { return none }
-  if press.button == 2 or press.shift or press.ctrl { brush.opposite() } else { brush }
+  match press.button {
+    0 => if press.shift or press.ctrl { brush.opposite() } else { brush }
+    2 => brush.opposite()
+    else => none
+  }
 }
 
 fn gate_note(garden: Garden, plot: Plot) -> Str {
