@@ -57,3 +57,11 @@ test "a cross-examination is set out step by step" {
     "That breaks a rule: Flo Foxglove is reliable, yet 3 couldn’t be right. So Fern is reliable.",
   ]
 }
+
+test "holding H down shows one hint, and doesn't give the case away" {
+  tab = open_tab("/")
+  tab.key_down("h")
+  for _ in 0..30 { tab.key_repeat("h") }
+  tab.key_up("h")
+  expect trampled(tab) == "" and tab.count(css(".advice")) == 1
+}
