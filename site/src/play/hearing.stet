@@ -9,7 +9,7 @@ import ../cases/docket { Brief, Docket }
 import ../masthead { Masthead }
 import ../rules/plots { Shade }
 import ./attention { Attention }
-import ./commands { Action, commands }
+import ./commands { commands }
 import ./saves
 import ./toolbar { Toolbar }
 import ./trial { Trial }
@@ -40,7 +40,9 @@ pub view Hearing(docket: Docket, brief: Brief) {
     if saved.progress() != @progress { @trial = saved }
   }
 
-  fn run(action: Action) {
+  fn press_key(event: KeyEvent) {
+    action = @listener.press(event, commands) else return
+    if event.repeat and action is not :undo | :redo { return }
     match action {
       :swap_brush => @brush = @brush.opposite()
       :hint => @trial.use_hint()
@@ -49,7 +51,7 @@ pub view Hearing(docket: Docket, brief: Brief) {
     }
   }
 
-  <div on.keydown={if @listener.press(event, commands) is some(action) { run(action) }}>
+  <div on.keydown={press_key(event)}>
     <Masthead current={docket}/>
     <main class="hearing">
       <hgroup>
