@@ -85,3 +85,11 @@ test "in each direction, the arrow that's drawn points along the view that's cou
   arrow = css(".gaze.family-{family} [transform='translate({place}) rotate({degrees})']")
   expect tab.count(arrow) == 1
 }
+
+test "a witness who is called by a key has their view lit, though the mouse rests on another" {
+  tab = open_tab("/")
+  tab.hover(witness("Cyril"))
+  tab.press_in(witness("Ada"), "enter")
+  expect tab.texts(css(".stand h2")) == ["Ada Appleby"]
+  expect highlighted(tab, "seen") == "A2 B2 C2 D2"
+}
