@@ -7,3 +7,10 @@ pub data Attention { called: Witness? = none, pointed: Witness? = none, plot: Pl
 
 // The witness whose view is lit up.
 pub fn Attention.witness(self) -> Witness? { @pointed else @called }
+
+pub fn Attention.call(edit self, witness: Witness) {
+  // Whoever has just taken the stand is the one whose view is lit up.
+  claim @called == witness and @witness() == witness
+
+  @called = witness
+}

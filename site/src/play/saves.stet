@@ -13,8 +13,8 @@ pub live archive = @slot.value
 
 pub fn progress_on(docket: Docket) -> Progress? { @archive.progress_on(docket) }
 
-// `seen` is the progress that the change was made on. If another tab has moved on from that, its work
-// stays, and arrives here as an outside change.
+// `seen` is the progress that the change was made on. If another tab has moved on from that, its
+// work stays, and arrives here as an outside change.
 pub fn save(docket: Docket, seen: Progress, progress: Progress) {
   @slot.change(it => if (it.progress_on(docket) else seen) == seen { it.record(docket, progress) })
 }

@@ -19,7 +19,7 @@ pub view WitnessButton(witness: Witness, edit trial: Trial, edit attention: Atte
       @trial.mark(witness, next_mark(@trial.notes.mark_on(witness)))
     }
 
-    @attention.called = witness
+    @attention.call(witness)
   }
 
   mark = @trial.notes.mark_on(witness)
