@@ -13,4 +13,5 @@ pub fn Attention.call(edit self, witness: Witness) {
   claim @called == witness and @witness() == witness
 
   @called = witness
+  @pointed = none
 }
