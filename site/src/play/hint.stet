@@ -13,7 +13,7 @@ pub type Hint =
   | tip_off(Plot, Shade)
   | finished
 
-spec fn has_slip(notes: Notes, case: Case) -> Bool {
+pub spec fn has_slip(notes: Notes, case: Case) -> Bool {
   not can_become(notes.shading, case.damage) or any witness in case.evidence.witnesses() {
     notes.mark_on(witness) != :unmarked
       and notes.mark_on(witness) != true_mark(witness, case.damage)
@@ -30,12 +30,9 @@ spec fn is_right_move(move: Move, case: Case) -> Bool {
   }
 }
 
-// Slips are pointed out first, since anything at all can be argued from one.
-pub fn hint_for(case: Case, notes: Notes) -> Hint {
-  claim (result is :wrong_plot(_) | :wrong_mark(_)) == has_slip(notes, case)
-
-  // The clerk never misleads.
-  claim match result {
+// The hint points out a slip just when there is one, and never misleads.
+pub spec fn Hint.is_true_of(self, case: Case, notes: Notes) -> Bool {
+  (self is :wrong_plot(_) | :wrong_mark(_)) == has_slip(notes, case) and match self {
     :wrong_plot(plot) => notes.shading[plot] == shade_in(case.damage, plot).opposite()
     :wrong_mark(witness) => notes.mark_on(witness) != :unmarked
       and notes.mark_on(witness) != true_mark(witness, case.damage)
@@ -43,6 +40,11 @@ pub fn hint_for(case: Case, notes: Notes) -> Hint {
     :tip_off(plot, shade) => shade == shade_in(case.damage, plot)
     :finished => notes.shading == shading_of(case.damage)
   }
+}
+
+// Slips are pointed out first, since anything at all can be argued from one.
+pub fn hint_for(case: Case, notes: Notes) -> Hint {
+  claim result.is_true_of(case, notes)
 
   for plot in all_plots {
     shade = notes.shading[plot]

@@ -10,7 +10,7 @@ import ../rules/plots {
 }
 import ../rules/witness { Witness }
 import ./archive { Progress }
-import ./hint { Hint, hint_for }
+import ./hint { Hint, has_slip, hint_for }
 
 // A drag of the brush. It only changes plots that are as its first plot was, so a sweep along a row
 // leaves earlier work alone.
@@ -45,6 +45,9 @@ pub type Trial {
   // The court says one thing at a time, so a hint never hides a ruling that's still in force.
   claim @ruling is none or @hint is none
   claim @ruling is none or @stroke is none
+  // A hint shows only while it's true of the notes as they stand, and is always counted.
+  claim if @hint is some(hint) { hint.is_true_of(@case, @notes) and @has_had_hint }
+  claim @hint is none or @stroke is none
 
 pub fn Trial.new(take case: Case) -> Trial {
   proved require has_one_answer(case)
@@ -234,6 +237,9 @@ pub fn Trial.start_over(edit self) { @revise(Notes.blank(@case.evidence.garden))
 // Follows the hint that's showing, or else asks for one, which withdraws any overruling.
 pub fn Trial.use_hint(edit self) {
   claim @ruling is not some(:overruled(_))
+
+  // Following a hint never leads into a slip.
+  claim if not has_slip(old @notes, @case) { not has_slip(@notes, @case) }
 
   if @hint is some(hint) and hint.move() is some(move) { return @revise(@notes.after(move)) }
   if @is_over() { return }

@@ -20,7 +20,20 @@ pub fn Notes.mark_on(self, witness: Witness) -> Mark { @marks[witness.who] }
 
 pub fn Notes.undecided_count(self) -> Size { @shading.count(shade => shade == :undecided) }
 
+// The move is written down, and nothing else has changed.
+spec fn Notes.follows_from(self, before: Notes, move: Move) -> Bool {
+  match move {
+    :shade(plots, shade) => @marks == before.marks and every plot: Plot {
+      @shading[plot] == if plots.has(plot) { shade } else { before.shading[plot] }
+    }
+    :mark(witnesses, mark) => @shading == before.shading and every who: Villager {
+      @marks[who] == if witnesses.any(it => it.who == who) { mark } else { before.marks[who] }
+    }
+  }
+}
+
 pub fn Notes.make(edit self, move: Move) {
+  claim @follows_from(old self, move)
   claim every truth: Truth {
     if agrees_with(old self, truth) and is_sound(move, truth) { agrees_with(self, truth) }
   }
@@ -32,6 +45,8 @@ pub fn Notes.make(edit self, move: Move) {
 }
 
 pub fn Notes.after(self, move: Move) -> Notes {
+  claim result.follows_from(self, move)
+
   var notes = self
   notes.make(move)
   notes
