@@ -12,7 +12,22 @@ p { margin: 0 }
 .stamp { position: absolute; left: 50%; bottom: .45rem; translate: -50%; font-size: 1.25rem; animation: stamp .35s .3s backwards }
 @keyframes stamp { from { scale: 3; opacity: 0 } }
 
+/* It lies over the case's story, so that it moves nothing, and covers nothing that can be pressed. */
+.outcry {
+  position: absolute;
+  inset: auto 0 calc(100% + .3rem);
+  display: none;
+  padding: .45rem .7rem;
+  border: 2px solid var(--alarm);
+  border-radius: 12px;
+  background: var(--sheet);
+  box-shadow: 0 -.3rem .4rem .3rem var(--paper);
+  font-size: .92rem;
+  line-height: 1.3;
+}
+
 /* On a phone, what the court says has to stay close to the garden. */
 @media (max-width: 859px) {
   .picture:not(:has(.stamp)) { display: none }
+  .outcry { display: block }
 }

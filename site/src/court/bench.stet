@@ -29,7 +29,7 @@ pub view Bench(edit trial: Trial, lesson: Str, epilogue: Str) {
           {list_miscounts(@trial.case.evidence, patch_of(@trial.notes.shading))}
         </p>
       } else if @trial.hint is some(hint) {
-        <h2 class="advising">"The clerk whispers"</h2>
+        <h2 id="whisper" class="advising">"The clerk whispers"</h2>
         <Advice hint={hint}/>
       } else if @trial.ruling is some(:overruled(objection)) {
         <Overruling objection={objection} undecided={@trial.notes.undecided_count()}/>
@@ -40,6 +40,16 @@ pub view Bench(edit trial: Trial, lesson: Str, epilogue: Str) {
       }
     </div>
   </section>
+}
+
+// On a phone the bench may be below the screen, so its first objection is repeated above the garden.
+pub view Outcry(trial: Trial) {
+  if trial.hint is none and trial.ruling is none and trial.objections().first() is some(objection) {
+    <p class="outcry" aria-hidden="true">
+      <b class="objecting">"Objection! "</b>
+      <span>{explain_objection(objection)}</span>
+    </p>
+  }
 }
 
 view Objections(objections: [Objection]) {

@@ -26,10 +26,18 @@ pub view Motions(edit trial: Trial, next: Docket) {
         "Next case" <Icon name={icons.arrow_right}/>
       </a>
     } else {
-      <button on.click={@trial.use_hint()}>
+      <button on.click={consult_clerk(edit @trial)}>
         <Icon name={icons.lightbulb}/>
         if @trial.can_follow_hint() { "Follow the hint" } else { "Ask for a hint" }
       </button>
     }
   </div>
+}
+
+// Asks for a hint or follows one. If its words are too long for the screen, their start shows.
+pub fn consult_clerk(edit trial: Trial) {
+  trial.use_hint()
+  if trial.hint is none { return }
+  Window.scroll_into_view("bench")
+  Window.scroll_into_view("whisper")
 }

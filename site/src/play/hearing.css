@@ -1,11 +1,17 @@
 .hearing { display: grid; grid-template-columns: minmax(0, 1fr); gap: .7rem 1.75rem; max-width: 40rem; margin: 0 auto; padding: 0 .5rem 1rem }
 
-.proceedings { display: grid; gap: .5rem }
+.exhibit { position: relative }
+.proceedings { display: grid; align-content: start; gap: .5rem }
 
 h1 { margin: 0; font-size: 1.9rem; line-height: 1.15 }
 hgroup p { margin: .15rem 0 0; font: italic 1.02rem/1.3 var(--font-heading) }
 
 hgroup .primer { margin-top: .5rem; font: .92rem/1.35 var(--font-sans); color: var(--foreground) }
+
+/* With a screenful below it, the garden isn't pulled down when the court has less to say. */
+@media (max-width: 859px) {
+  .proceedings { min-height: calc(100vh - 4rem) }
+}
 
 /* On a wide screen the garden is as large as the window's height allows, with the court beside it. */
 @media (min-width: 860px) {

@@ -1,8 +1,8 @@
 // The screen on which one case is played.
 import widgets/shortcuts
 import ../board/board { Board }
-import ../court/bench { Bench }
-import ../court/motions { Motions }
+import ../court/bench { Bench, Outcry }
+import ../court/motions { Motions, consult_clerk }
 import ../court/roll { Roll }
 import ../court/stand { Stand }
 import ../cases/docket { Brief, Docket }
@@ -45,7 +45,7 @@ pub view Hearing(docket: Docket, brief: Brief) {
     if event.repeat and action is not :undo | :redo { return }
     match action {
       :swap_brush => @brush = @brush.opposite()
-      :hint => @trial.use_hint()
+      :hint => consult_clerk(edit @trial)
       :undo => @trial.undo()
       :redo => @trial.redo()
     }
@@ -60,6 +60,7 @@ pub view Hearing(docket: Docket, brief: Brief) {
         if @is_newcomer { <Primer/> }
       </hgroup>
       <div class="exhibit">
+        <Outcry trial={@trial}/>
         <Board trial={edit @trial} attention={edit @attention} brush={@brush}/>
         <Toolbar trial={edit @trial} brush={edit @brush}/>
       </div>
