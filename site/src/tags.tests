@@ -1,0 +1,29 @@
+// The name tags on the witnesses around the garden.
+import test_tabs { BoundingBox, css, open_tab }
+
+with test_tabs
+
+fn is_within(inner: BoundingBox, outer: BoundingBox) -> Bool {
+  inner.x >= outer.x
+    and inner.y >= outer.y
+    and inner.x + inner.width <= outer.x + outer.width
+    and inner.y + inner.height <= outer.y + outer.height
+}
+
+test "a hint's tags leave the top row's signs clear, and the bottom row's are whole" {
+  tab = open_tab("/?case=12")
+  tab.resize(360, 740)
+  tab.click("Ask for a hint")
+  tags = tab.bounding_boxes(css(".board .name"))
+
+  // These are Hetty's lantern, Bess's arrow, Dot's lantern and Ada's arrow.
+  for x in [150, 250, 350, 550] {
+    sign = tab.bounding_box(css(".gaze [transform^='translate({x} -10)']"))
+    expect not tags.any(it => it.overlaps(sign))
+  }
+
+  board = tab.bounding_box(css(".board"))
+  for name in "Davy Agnes Gus Fern Dulcie Cora".words() {
+    expect is_within(tab.bounding_box(css(".board .name", text: name)), board)
+  }
+}
