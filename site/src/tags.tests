@@ -1,5 +1,6 @@
 // The name tags on the witnesses around the garden.
-import test_tabs { BoundingBox, css, open_tab }
+import test_tabs { BoundingBox, css, open_tab, wait }
+import ./cases/casebook { chapters }
 
 with test_tabs
 
@@ -25,5 +26,24 @@ test "a hint's tags leave the top row's signs clear, and the bottom row's are wh
   board = tab.bounding_box(css(".board"))
   for name in "Davy Agnes Gus Fern Dulcie Cora".words() {
     expect is_within(tab.bounding_box(css(".board .name", text: name)), board)
+  }
+}
+
+test "in every garden and on any screen, each tag is whole, and covers no evidence or other tag" {
+  set_time_limit(120s)
+  ids = List.filled_by(chapters.size, at => "{at + 1}") + ["high-1"]
+  tab = open_tab("/?case={ids[each(0..ids.size)]}")
+  wait(1s)
+  tab.press("h")
+  for (width, height) in [(320, 640), (360, 740), (390, 750), (860, 500), (1280, 800)] {
+    tab.resize(width, height)
+    board = tab.bounding_box(css(".board"))
+    evidence = tab.bounding_boxes(css(".board .count, .gaze"))
+    tags = tab.bounding_boxes(css(".board .name"))
+    expect tags.size == tab.count(css(".board .witness"))
+    for tag in tags {
+      expect is_within(tag, board) and not evidence.any(it => it.overlaps(tag))
+      expect tags.count(it => it.overlaps(tag)) == 1
+    }
   }
 }
