@@ -39,6 +39,7 @@ pub view Board(edit trial: Trial, edit attention: Attention, brush: Shade) {
       at = post_center(garden, witness.post)
       <div
         class="post"
+        class.top-row={witness.post.row < 0}
         // A name tag hangs over the hat of whoever stands below.
         style.z-index={garden.size - witness.post.row}
         style.left="{percent(garden, at.x + path_width)}%"

@@ -3,7 +3,9 @@ import ../rules/garden { Garden }
 import ../rules/plots { Plot, Spot, spot_of }
 
 pub const plot_width = 100
-pub const path_width = 142
+
+// The path has room for a witness, and for a name tag on their far side.
+pub const path_width = 156
 
 // How far from the beds the witnesses and the buildings stand.
 const standoff = 82

@@ -20,19 +20,19 @@
 .hinted { background-color: #d3e7ff; box-shadow: 0 0 0 3px #2277e0 }
 @keyframes shake { 25% { rotate: -7deg } 75% { rotate: 7deg } }
 
-/* A name shows whenever the court might be using it. */
+/* A name shows whenever the court might be using it. It shrinks with its post, to clear the evidence. */
 .name {
   position: absolute;
   left: 50%;
-  top: 89%;
+  top: 93.5%;
   z-index: 1;
   translate: -50%;
-  padding: 0 .3em;
+  padding: 0 .2em;
   border-radius: .5em;
   background: #fffdf5;
   color: #2b1d15;
-  font-size: clamp(.55rem, 1.7vmin, .75rem);
-  line-height: 1.15;
+  font-size: min(28.5cqw, .75rem);
+  line-height: 1.1;
   visibility: hidden;
   pointer-events: none;
 }
