@@ -73,3 +73,15 @@ test "a closed case can't be changed until it's started over" {
   trample(tab, "A1")
   expect trampled(tab) == "A1" and tab.count(css(".verdict")) == 0
 }
+
+test "Enter twice leaves the verdict showing, and then Tab and Enter open the next case" {
+  tab = open_tab("/")
+  tab.resize(390, 750)
+  trample(tab, first_answer)
+  tab.press_in("Rest your case", "enter")
+  tab.press("enter")
+  expect tab.texts(css(".verdict")) == ["Not guilty! The trail leads to the goat shed."]
+  tab.press("tab")
+  tab.press("enter")
+  expect tab.texts(css("h1")) == ["2. A Matter of Coleslaw"]
+}
