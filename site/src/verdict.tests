@@ -85,3 +85,28 @@ test "Enter twice leaves the verdict showing, and then Tab and Enter open the ne
   tab.press("enter")
   expect tab.texts(css("h1")) == ["2. A Matter of Coleslaw"]
 }
+
+test "however the case is rested, the ruling stays, and Tab goes to the motion beside it" {
+  (patch, ruling, next) = each(
+    (first_answer, "Not guilty! The trail leads to the goat shed.", "Next case"),
+    ("C1", "Overruled!", "Ask for a hint"),
+  )
+
+  tab = open_tab("/")
+  trample(tab, patch)
+  match each("click", "double click", "enter", "space") {
+    "click" => tab.click("Rest your case")
+    "double click" => tab.double_click("Rest your case")
+    key => {
+      tab.focus("Rest your case")
+      tab.key_down(key)
+      for _ in 0..3 { tab.key_repeat(key) }
+      tab.key_up(key)
+      if each(false, true) { tab.press(key) }
+    }
+  }
+
+  expect tab.texts(css(".speech h2")) == [ruling]
+  tab.press("tab")
+  expect tab.is_focused(next)
+}
