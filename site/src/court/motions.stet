@@ -6,13 +6,17 @@ import ../play/trial { Trial }
 // The link to the next case takes the hint's place, so that pressing "Rest your case" twice can't
 // skip the verdict.
 pub view Motions(edit trial: Trial, next: Docket) {
-  // On a phone, the ruling would otherwise be given off the bottom of the screen.
   fn rest() {
     @trial.rest()
+
+    // A verdict disables the button. The focus waits just before the link, where Enter does nothing.
+    if @trial.is_over() { Window.focus("motions") }
+
+    // On a phone, the ruling would otherwise be given off the bottom of the screen.
     Window.scroll_into_view("bench")
   }
 
-  <div class="motions">
+  <div id="motions" class="motions" role="group" aria-label="Motions" tabindex="-1">
     <button
       class.primary={@trial.is_ready() and not @trial.is_over()}
       disabled={@trial.is_over()}
