@@ -50,13 +50,26 @@ test "the stand says whether a mismatch can be the household's one mistake" {
   tab = open_tab("/")
   tab.click(witness("Ada"))
   trample(tab, "C2 D2")
-  expect tab.texts(css(".tally b")) == ["That’s off, but it can be the Applebys’ one mistake."]
+  expect tab.texts(css(".tally b"))
+    == ["That’s off, but no single count rules it out as the Applebys’ one mistake."]
   trample(tab, "A3")
   expect tab.texts(css(".tally b")) == ["That’s off, and it can’t be the Applebys’ one mistake."]
   spare(tab, "A2 B2 C2")
   expect tab.texts(css(".tally b")) == ["That matches."]
   tab.click("Mistaken")
   expect tab.texts(css(".tally b")) == ["That matches. Your mark disagrees."]
+}
+
+// It can't be Ada's mistake, since Alf would then need D5 spared and Agnes would need it trampled.
+test "the stand promises no more than the judge finds, taking each view by itself" {
+  tab = open_tab("/?case=4")
+  trample(tab, "B1")
+  spare(tab, "D2")
+  tab.click(witness("Ada"))
+  expect tab.count(css(".objection")) == 0
+  expect tab.texts(css(".tally")) == [
+    "Of 2 plots in view, you have 1 trampled and 1 undecided. That’s off, but no single count rules it out as the Applebys’ one mistake.",
+  ]
 }
 
 test "a witness with a lantern says so, and lights the beds around a tree" {

@@ -22,6 +22,11 @@ p { margin: 0 }
 .choice-reliable[aria-pressed=true] { background: #23753a; color: #fff }
 .choice-mistaken[aria-pressed=true] { background: #33241f; color: #ffd964 }
 
+/* Where the stand is narrow, the longest tally takes another line. */
+@media (max-width: 1100px) {
+  .stand { min-height: 9.5rem }
+}
+
 @media (max-width: 420px) {
   .stand { grid-template-columns: 2.5rem 1fr; padding-inline: .5rem }
 }

@@ -35,7 +35,7 @@ pub fn tally_of(witness: Witness, notes: Notes) -> Text {
 pub fn standing(witness: Witness, household: Household, notes: Notes) -> Text {
   if not witness.can_be_right(notes.shading) {
     if household.can_excuse(witness, notes.shading) {
-      return "That’s off, but it can be the {kin_of(witness)}’ one mistake."
+      return "That’s off, but no single count rules it out as the {kin_of(witness)}’ one mistake."
     }
 
     return "That’s off, and it can’t be the {kin_of(witness)}’ one mistake."
