@@ -1,5 +1,5 @@
-import test_tabs { css, open_tab, wait }
-import ./player { first_answer, spared, trample, trampled }
+import test_tabs { BrowserTab, css, open_tab, wait }
+import ./player { first_answer, spare, spared, trample, trampled, witness }
 
 with test_tabs
 
@@ -54,6 +54,46 @@ test "a fresh case that's left unfinished can be found again" {
   tab.click(css(".adjourned a"))
   wait(1s)
   expect tab.count(css(".board .mark-mistaken")) == 1
+}
+
+// What the list of cases shows, which is then closed again.
+fn listed(tab: BrowserTab, target: Str) -> List<Text> {
+  tab.click("Cases")
+  texts = tab.texts(target).map(it => it.lower_ascii())
+  tab.press("escape")
+  texts
+}
+
+test "starting over drops a case from Adjourned, and undo or a new move lists it again" {
+  tab = open_tab("/?case=petty-1")
+  wait(1s)
+  trample(tab, "A1")
+  expect listed(tab, css(".adjourned li")) == ["petty sessions, no. 1 begun"]
+  tab.click("Start over")
+  expect listed(tab, css(".adjourned")) == []
+  match each("undo", "spare", "mark") {
+    "undo" => tab.click("Undo")
+    "spare" => spare(tab, "A1")
+    else => tab.double_click(witness("Ada"))
+  }
+
+  expect listed(tab, css(".adjourned li")) == ["petty sessions, no. 1 begun"]
+}
+
+test "a case with nothing shaded or marked isn't labeled as begun, but a win keeps its stamp" {
+  tab = open_tab("/")
+  trample(tab, first_answer)
+  tab.click("Rest your case")
+  tab.click("Start over")
+  expect listed(tab, entry("Savoys")) == ["the vicar’s savoys no. 1 not guilty ★"]
+
+  tab.visit("/?case=2")
+  tab.click("Ask for a hint")
+  expect listed(tab, entry("Coleslaw")) == ["a matter of coleslaw no. 2"]
+  tab.click("Follow the hint")
+  expect listed(tab, entry("Coleslaw")) == ["a matter of coleslaw no. 2 begun"]
+  tab.click("Start over")
+  expect listed(tab, entry("Coleslaw")) == ["a matter of coleslaw no. 2"]
 }
 
 test "the shortcuts work with nothing focused, but not behind a dialog" {

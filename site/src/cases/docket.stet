@@ -1,10 +1,11 @@
 // Names a case, as in the page's address, and gives the story that goes with it.
 import time
 import ../rules/case { Case, has_one_answer }
-import ../rules/sketch { read_sketch }
+import ../rules/sketch { bed_count_in, read_sketch }
 import ./casebook { Chapter, chapters }
 import ./court { Court }
 import ./generator { generate }
+import ./scene { tree_count }
 
 pub const max_case_number = 999_999
 
@@ -51,6 +52,20 @@ pub fn Docket.next(self) -> Docket {
     :sitting(court, number) => :sitting(court, number % max_case_number + 1)
     :daily(date) => :sitting(court_on(date), seed_on(date) % max_case_number + 1)
   }
+}
+
+// This doesn't make the case, so it's quick enough to ask of each one in a list.
+pub fn Docket.bed_count(self) -> Int {
+  match self {
+    :chapter(number) => bed_count_in(chapters[number - 1].sketch)
+    :sitting(court, _) => bed_count_at(court)
+    :daily(date) => bed_count_at(court_on(date))
+  }
+}
+
+fn bed_count_at(court: Court) -> Int {
+  size = court.recipe().size
+  size * size - tree_count(size)
 }
 
 // For a case that isn't in the casebook, this can take a second or more.

@@ -28,7 +28,19 @@ test "any court's address opens a case" (court: Court, number: CaseNumber) {
   set_time_limit(120s)
   docket = Docket.sitting(court, number)
   expect Docket.from_id(docket.id()) == docket
-  expect docket.brief().case.evidence.garden.size == court.recipe().size
+  garden = docket.brief().case.evidence.garden
+  expect garden.size == court.recipe().size and garden.beds().size == docket.bed_count()
+}
+
+test "the beds of the casebook's gardens and of a week's daily ones are counted without them" {
+  set_time_limit(120s)
+  docket: Docket = if each(true, false) {
+    :chapter(each(1..=chapters.size))
+  } else {
+    :daily(time.Date { year: 2027, month: 1, day: each(4..=10) })
+  }
+
+  expect docket.bed_count() == docket.brief().case.evidence.garden.beds().size
 }
 
 test "a fresh case's epilogue goes with its verdict" {

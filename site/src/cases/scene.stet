@@ -28,6 +28,8 @@ pub fn path_around(size: GardenSize) -> List<Spot> {
 
 fn distance(a: Spot, b: Spot) -> Int { max((a.column - b.column).abs(), (a.row - b.row).abs()) }
 
+pub fn tree_count(size: GardenSize) -> Int { size - 3 + size / 6 }
+
 // Returns none if the gates or the trees are crowded.
 fn plant_garden(edit rng: Rng, size: GardenSize) -> Garden? {
   sides = path_around(size).filter(it => 0 <= it.column < size or 0 <= it.row < size)
@@ -36,7 +38,7 @@ fn plant_garden(edit rng: Rng, size: GardenSize) -> Garden? {
   gates = [garden.sty_gate(), garden.shed_gate()]
   if distance(spot_of(gates[0]), spot_of(gates[1])) < 2 { return none }
 
-  for tree in rng.sample(garden.beds(), size - 3 + size / 6) {
+  for tree in rng.sample(garden.beds(), tree_count(size)) {
     is_crowded = garden.trees.any(other => distance(spot_of(tree), spot_of(other)) < 2)
     if is_crowded or gates.has(tree) { return none }
     garden.trees.push(tree)

@@ -80,7 +80,7 @@ view Entry(docket: Docket, title: Str, detail: Str, current: Docket?, on.choose)
           "{verdict_name(win.verdict)}"
           if win.was_unaided { " ★" }
         </span>
-      } else if saves.archive.file(docket) is not none {
+      } else if saves.archive.file(docket) is some(file) and file.is_begun() {
         <small><i>"Begun"</i></small>
       }
     </a>

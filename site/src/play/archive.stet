@@ -16,6 +16,14 @@ pub data Win { verdict: Verdict, was_unaided: Bool }
 
 pub data CaseFile { id: Text, progress: Progress, win: Win? }
 
+// Whether anything is shaded or marked. Trees, and plots outside the fence, are saved as spared, so
+// an untouched garden is known by its having as many undecided plots as beds.
+pub fn CaseFile.is_begun(self) -> Bool {
+  docket = Docket.from_id(@id) else return false
+  notes = @progress.notes
+  notes.undecided_count() < docket.bed_count() or notes.marks.any(it => it != :unmarked)
+}
+
 // The file that was changed most recently is last.
 pub data Archive { files: List<CaseFile> = [] }
 Archive is Json
@@ -60,9 +68,9 @@ fn can_be_forgotten(file: CaseFile) -> Bool {
 
 fn is_outside_casebook(file: CaseFile) -> Bool { Docket.from_id(file.id) is not some(:chapter(_)) }
 
-// The generated cases that were begun and never won, latest first.
+// The generated cases that have work on them and were never won, latest first.
 pub fn Archive.adjourned(self) -> List<Docket> {
-  unfinished = @files.filter(it => it.win is none and is_outside_casebook(it))
+  unfinished = @files.filter(it => it.win is none and is_outside_casebook(it) and it.is_begun())
   unfinished.filter_map(it => Docket.from_id(it.id)).reversed()
 }
 

@@ -1,5 +1,6 @@
 import ../cases/docket { Docket }
 import ../rules/plots { all_plots, plot_count, plot_name }
+import ./archive { CaseFile }
 
 // The first case has a tree on B3, and the goat did it.
 const answer = "C1 C2 D2 C3 D3 C4"
@@ -84,4 +85,15 @@ test "after any play, a reload loses nothing, and a change can be undone and red
   }
 
   expect trial.verdict() == :not_guilty
+}
+
+test "after any play, the case's file is begun just when its garden isn't blank" (
+  plays: List<Play>,
+) {
+  var trial = Trial(first_case())
+  for play in plays {
+    make_play(edit trial, play)
+    expect CaseFile { id: "1", progress: trial.progress(), win: none }.is_begun()
+      != trial.is_blank()
+  }
 }

@@ -47,6 +47,8 @@ pub fn read_sketch(sketch: Str) -> Case? {
   Case.of(Evidence { garden, households }, damage)
 }
 
+pub fn bed_count_in(sketch: Str) -> Int { signs_in(sketch).count(it => it.text is "." | "#") }
+
 fn signs_in(sketch: Str) -> List<Sign> {
   var signs = List<Sign>()
   for row, line in sketch.lines() {
