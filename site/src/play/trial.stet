@@ -48,6 +48,8 @@ pub type Trial {
   // A hint shows only while it's true of the notes as they stand, and is always counted.
   claim if @hint is some(hint) { hint.is_true_of(@case, @notes) and @has_had_hint }
   claim @hint is none or @stroke is none
+  // No move ever forgets a hint.
+  claim every method { @has_had_hint or not old @has_had_hint }
 
 pub fn Trial.new(take case: Case) -> Trial {
   proved require has_one_answer(case)
@@ -61,6 +63,7 @@ pub fn Trial.new(take case: Case) -> Trial {
 pub fn Trial.resume(take case: Case, progress: Progress?) -> Trial {
   proved require has_one_answer(case)
   claim result.case == case
+  claim result.has_had_hint == (progress is some(saved) and saved.has_had_hint)
 
   var trial = Trial(case)
   saved = progress else return trial
@@ -71,6 +74,8 @@ pub fn Trial.resume(take case: Case, progress: Progress?) -> Trial {
 }
 
 pub fn Trial.progress(self) -> Progress {
+  claim result.has_had_hint == @has_had_hint
+
   Progress { notes: @notes, has_had_hint: @has_had_hint, verdict: @verdict() }
 }
 

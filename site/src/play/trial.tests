@@ -1,6 +1,6 @@
 import ../cases/docket { Docket }
 import ../rules/plots { all_plots, plot_count, plot_name }
-import ./archive { CaseFile }
+import ./archive { Archive, CaseFile, Win }
 
 // The first case has a tree on B3, and the goat did it.
 const answer = "C1 C2 D2 C3 D3 C4"
@@ -96,4 +96,17 @@ test "after any play, the case's file is begun just when its garden isn't blank"
     expect CaseFile { id: "1", progress: trial.progress(), win: none }.is_begun()
       != trial.is_blank()
   }
+}
+
+test "whatever else is played, the first win has a star just when no hint came before it" (
+  plays: List<Play>,
+) {
+  var trial = Trial(first_case()), archive = Archive {}, was_helped = false
+  for play in plays + [:start_over, :draw_the_answer, :rest] {
+    make_play(edit trial, play)
+    if play == :hint and archive.win(:chapter(1)) is none { was_helped = true }
+    archive.record(:chapter(1), trial.progress())
+  }
+
+  expect archive.win(:chapter(1)) == Win { verdict: :not_guilty, was_unaided: not was_helped }
 }
