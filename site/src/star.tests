@@ -2,7 +2,7 @@
 import json
 import test_tabs { BrowserTab, css, open_tab, wait }
 import ./play/archive { Archive, Win }
-import ./player { first_answer, trample }
+import ./player { first_answer, trample, trampled }
 
 with test_tabs
 
@@ -44,4 +44,24 @@ test "a case that's dropped from Adjourned still counts its hint" {
 
   saved = json.decode<Archive>(tab.stored(:local, key) else panic("nothing was saved"))
   expect saved.win(:sitting(:petty, 1)) == Win { verdict: :guilty, was_unaided: false }
+}
+
+test "a hint still counts, and shows, when its tab catches up with work that it had missed" {
+  (tab, other) = (open_tab("/"), open_tab("/", browser: "other"))
+  trample(other, "C1")
+  tab.store(:local, key, other.stored(:local, key), is_heard: false)
+  tab.click("Ask for a hint")
+  expect trampled(tab) == "C1"
+  advice = tab.texts(css(".advice"))
+  if each(false, true) { tab.reload() }
+  expect stamp_for_winning(tab, "C2 D2 C3 D3 C4") == "not guilty"
+  expect advice == ["Clara Cobb says 5, but can see only 4 plots. So Clara is mistaken."]
+}
+
+test "a hint still counts when a tab that never knew of it saves the same case" {
+  (tab, other) = (open_tab("/"), open_tab("/", browser: "other"))
+  tab.click("Ask for a hint")
+  trample(other, "C1")
+  tab.store(:local, key, other.stored(:local, key))
+  expect stamp_for_winning(tab, "C2 D2 C3 D3 C4") == "not guilty"
 }
