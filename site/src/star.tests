@@ -2,11 +2,15 @@
 import json
 import test_tabs { BrowserTab, css, open_tab, wait }
 import ./play/archive { Archive, Win }
-import ./player { first_answer, trample, trampled }
+import ./player { first_answer, plot, trample, trampled }
 
 with test_tabs
 
 const key = "pigs-day-in-court"
+
+fn saved_by(tab: BrowserTab) -> Archive {
+  json.decode<Archive>(tab.stored(:local, key) else panic("nothing was saved"))
+}
 
 fn follow_a_hint(tab: BrowserTab) {
   tab.click("Ask for a hint")
@@ -42,8 +46,7 @@ test "a case that's dropped from Adjourned still counts its hint" {
   tab.click("Rest your case")
   expect tab.texts(css(".verdict")) == ["Guilty! The trail leads to the sty."]
 
-  saved = json.decode<Archive>(tab.stored(:local, key) else panic("nothing was saved"))
-  expect saved.win(:sitting(:petty, 1)) == Win { verdict: :guilty, was_unaided: false }
+  expect saved_by(tab).win(:sitting(:petty, 1)) == Win { verdict: :guilty, was_unaided: false }
 }
 
 test "a hint still counts, and shows, when its tab catches up with work that it had missed" {
@@ -64,4 +67,18 @@ test "a hint still counts when a tab that never knew of it saves the same case" 
   trample(other, "C1")
   tab.store(:local, key, other.stored(:local, key))
   expect stamp_for_winning(tab, "C2 D2 C3 D3 C4") == "not guilty"
+}
+
+test "a hint is saved, whatever another tab saves before or after it, heard or not" {
+  (tab, other) = (open_tab("/"), open_tab("/", browser: "other"))
+  other.press_in(plot("C1"), "t")
+  for turn in each("hint heard", "hint unheard", "heard hint", "unheard hint").words() {
+    match turn {
+      "hint" => tab.press("h")
+      else => tab.store(:local, key, other.stored(:local, key), is_heard: turn == "heard")
+    }
+  }
+
+  tab.press_in(plot("C2"), each("t", "s"))
+  expect saved_by(tab).progress_on(:chapter(1)) is some(progress) and progress.has_had_hint
 }

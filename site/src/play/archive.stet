@@ -43,6 +43,20 @@ pub fn Archive.chapters_won(self) -> Int {
 pub fn Archive.record(edit self, docket: Docket, progress: Progress) {
   claim @files.last() is some(file) and file.id == docket.id() and file.progress == progress
 
+  // Once a case's file has a hint in it, no progress that's recorded takes it out. The first win
+  // stands, and has a star just when there's been no hint.
+  spec earlier = (old self).file(docket)
+  claim @files.last() is some(file)
+    and file.progress.has_had_hint
+      == (progress.has_had_hint or (earlier is some(was) and was.progress.has_had_hint))
+    and if earlier is some(was) and was.win is not none {
+      file.win == was.win
+    } else if progress.verdict is some(verdict) {
+      file.win == Win { verdict, was_unaided: not file.progress.has_had_hint }
+    } else {
+      file.win is none
+    }
+
   // Saving one case never costs the player unfinished work on another, or any of the casebook.
   claim every file in old @files {
     if file.progress.verdict is none or Docket.from_id(file.id) is some(:chapter(_)) {
