@@ -58,7 +58,8 @@ test "a hint still counts, and shows, when its tab catches up with work that it 
   advice = tab.texts(css(".advice"))
   if each(false, true) { tab.reload() }
   expect stamp_for_winning(tab, "C2 D2 C3 D3 C4") == "not guilty"
-  expect advice == ["Clara Cobb says 5, but can see only 4 plots. So Clara is mistaken."]
+  expect advice
+    == ["Bess Bramble says 0, but the view already has 1 trampled. So Bess is mistaken."]
 }
 
 test "a hint still counts when a tab that never knew of it saves the same case" {

@@ -41,7 +41,10 @@ pub fn Archive.chapters_won(self) -> Int {
 }
 
 pub fn Archive.record(edit self, docket: Docket, progress: Progress) {
-  claim @files.last() is some(file) and file.id == docket.id() and file.progress == progress
+  claim @files.last() is some(file)
+    and file.id == docket.id()
+    and file.progress.notes == progress.notes
+    and file.progress.verdict == progress.verdict
 
   // Once a case's file has a hint in it, no progress that's recorded takes it out. The first win
   // stands, and has a star just when there's been no hint.
@@ -65,10 +68,11 @@ pub fn Archive.record(edit self, docket: Docket, progress: Progress) {
   }
 
   id = docket.id()
+  has_had_hint = progress.has_had_hint or (@progress_on(docket) is some(was) and was.has_had_hint)
   win = @win(docket)
-    else progress.verdict.map(verdict => Win { verdict, was_unaided: not progress.has_had_hint })
+    else progress.verdict.map(verdict => Win { verdict, was_unaided: not has_had_hint })
   @files.retain(it => it.id != id)
-  @files.push(CaseFile { id, progress, win })
+  @files.push(CaseFile { id, progress: Progress { ..progress, has_had_hint }, win })
 
   if @files.count(can_be_forgotten) > max_other_files
       and @files.find_where(can_be_forgotten) is some(oldest) {

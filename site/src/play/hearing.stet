@@ -35,9 +35,8 @@ pub view Hearing(docket: Docket, brief: Brief) {
     restart on saves.outside_changes
 
     // If the file has gone, this tab has the only copy of the work.
-    if saves.progress_on(docket) is none { return }
-    saved = saved_trial(docket, brief)
-    if saved.progress() != @progress { @trial = saved }
+    saved = saves.progress_on(docket) else return
+    if saved_trial(docket, brief).progress() != @progress { @trial.catch_up(saved) }
   }
 
   fn press_key(event: KeyEvent) {

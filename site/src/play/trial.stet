@@ -73,6 +73,17 @@ pub fn Trial.resume(take case: Case, progress: Progress?) -> Trial {
   trial
 }
 
+// Takes another tab's work in place of this one's. A hint that only this tab knows of still counts,
+// so if it's showing, the clerk gives one for the new notes.
+pub fn Trial.catch_up(edit self, saved: Progress) {
+  claim @case == old @case
+  claim @has_had_hint == (old @has_had_hint or saved.has_had_hint)
+
+  is_hint_owed = @hint is not none and not saved.has_had_hint
+  self = Trial.resume(@case, Progress { ..saved, has_had_hint: @has_had_hint or saved.has_had_hint })
+  if is_hint_owed { @use_hint() }
+}
+
 pub fn Trial.progress(self) -> Progress {
   claim result.has_had_hint == @has_had_hint
 
