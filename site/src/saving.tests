@@ -104,6 +104,33 @@ test "the game can be played when storage is garbled or full" {
   expect trampled(tab) == "A1 B1"
 }
 
+test "a misspelled word in one case's progress costs no other case its win" {
+  tab = open_tab("/")
+  trample(tab, first_answer)
+  tab.click("Rest your case")
+  tab.visit("/?case=2")
+  trample(tab, "A1")
+  saved = tab.stored(:local, key) else panic("nothing was saved")
+  tab.store(:local, key, saved.replace("undecided", "undecidd"), is_heard: each(true, false))
+
+  // A case may be opened by loading the page again, or from the list.
+  if each(true, false) {
+    tab.visit("/?case=3")
+  } else {
+    tab.click("Cases")
+    tab.click(css(".cases a", showing: "Midnight"))
+  }
+
+  trample(tab, "A1")
+  tab.reload()
+  expect trampled(tab) == "A1"
+  tab.click("Cases")
+  expect tab.texts(css(".closed"))[0].starts_with("1 of 12 cases closed.")
+  expect tab.texts(css(".cases li"))[0].lower_ascii() == "the vicar’s savoys no. 1 not guilty ★"
+  tab.visit("/?case=2")
+  expect trampled(tab) == ""
+}
+
 test "an open case keeps its shading and its undo when storage is cleared, and is saved again" {
   tab = open_tab("/")
   trample(tab, "A1 B1")
