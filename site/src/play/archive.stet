@@ -27,6 +27,9 @@ pub fn CaseFile.is_begun(self) -> Bool {
 // The file that was changed most recently is last.
 pub data Archive { files: List<CaseFile> = [] }
 Archive is Json
+CaseFile is Json
+
+pub fn read_archive(text: Str) -> Archive? { json.try_decode<Archive>(text) }
 
 pub fn Archive.file(self, docket: Docket) -> CaseFile? {
   @files.first_where(it => it.id == docket.id())

@@ -41,3 +41,50 @@ test "a case that's left half solved is still adjourned after two months of dail
 
   expect archive.adjourned() == [:sitting(:high, 7)]
 }
+
+type Damage = misspelled_word(u8) | lost_mark | repeated_name | replaced(Stray)
+type Stray = null | number | word | list | object
+
+// The text is still JSON afterward, but may no longer be a case's file.
+fn damaged(text: Str, damage: Damage) -> Text {
+  match damage {
+    :misspelled_word(which) => {
+      // Every other piece is a word in quotes.
+      var pieces = text.split('"').list().map(it => Text(it))
+      words = Set.of(List.filled_by(pieces.size / 2, at => copy pieces[2 * at + 1]))
+      word = words.keys()[which % words.size]
+      text.replace("\"{word}\"", "\"{word}x\"")
+    }
+    :lost_mark => text.replace(`["unmarked",`, "[")
+    :repeated_name => text.replace(`"id":`, `"id":0,"id":`)
+    :replaced(:null) => "null"
+    :replaced(:number) => "7"
+    :replaced(:word) => `"pig"`
+    :replaced(:list) => "[{text}]"
+    :replaced(:object) => "\{\}"
+  }
+}
+
+test "whatever damage some files have, the others are read as they were, in order" (
+  damages: [Damage?; 4],
+) {
+  var archive = Archive {}
+  archive.record(:chapter(1), progress(:not_guilty))
+  archive.record(:sitting(:high, 7), progress(none, has_had_hint: true))
+  archive.record(:chapter(2), progress(:guilty, has_had_hint: true))
+  archive.record(:chapter(3), progress(none))
+
+  var texts = List<Text>(), sound = List<CaseFile>()
+  for at, file in archive.files {
+    text = json.encode(file)
+    texts.push(if damages[at] is some(damage) { damaged(text, damage) } else { text })
+    if texts[at] == json.encode(file) { sound.push(file) }
+  }
+
+  found = read_archive("\{\"files\":[{texts.join(",")}]\}") else Archive {}
+  expect found.files.filter(it => sound.has(it)) == sound
+}
+
+test "text that isn't a list of files can't be read at all" {
+  expect read_archive(each("", "nonsense", `{"files":[`, `{"files":7}`, "[]")) is none
+}

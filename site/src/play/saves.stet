@@ -1,13 +1,13 @@
 // Keeps the archive in the browser's storage.
 import storage
 import ../cases/docket { Docket }
-import ./archive { Archive, Progress }
+import ./archive { Archive, Progress, read_archive }
 
 // This goes up whenever another tab saves.
 pub var outside_changes = 0
 
 live slot =
-  storage.slot("pigs-day-in-court", Archive {}, on.outside_change: { @outside_changes += 1 })
+  storage.slot("pigs-day-in-court", Archive {}, from_text: read_archive, on.outside_change: { @outside_changes += 1 })
 
 pub live archive = @slot.value
 
