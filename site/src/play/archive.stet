@@ -29,7 +29,14 @@ pub data Archive { files: List<CaseFile> = [] }
 Archive is Json
 CaseFile is Json
 
-pub fn read_archive(text: Str) -> Archive? { json.try_decode<Archive>(text) }
+data UnreadFiles is Json { files: List<json.RawJson> }
+
+// A damaged file is left out, so that only its own case begins afresh.
+pub fn read_archive(text: Str) -> Archive? {
+  if json.try_decode<Archive>(text) is some(archive) { return archive }
+  unread = try json.try_decode<UnreadFiles>(text)
+  Archive { files: unread.files.filter_map(it => json.try_decode<CaseFile>(it.text())) }
+}
 
 pub fn Archive.file(self, docket: Docket) -> CaseFile? {
   @files.first_where(it => it.id == docket.id())
