@@ -15,3 +15,104 @@ test "after a failed save and another tab's save, the next change saves the whol
   for tab in [first, second] { tab.reload() }
   expect trampled(first) == "A1 B1 C1 D1" and trampled(second) == "B1"
 }
+
+const key = "pigs-day-in-court"
+const notice = "Your changes couldn't be saved on this device."
+
+// The tabs are in two browsers, so that `tab` can miss what `other` saves, as if it were asleep.
+fn work_in_other(tab: BrowserTab, other: BrowserTab, is_heard: Bool, work: fn()) {
+  other.store(:local, key, tab.stored(:local, key))
+  work()
+  tab.store(:local, key, other.stored(:local, key), is_heard: is_heard)
+}
+
+fn shade(tab: BrowserTab, names: Str) {
+  for name in names.words() { tab.press_in(plot(name), "t") }
+}
+
+// This doesn't load the page again, so the tab keeps what it hasn't saved.
+fn choose_case(tab: BrowserTab, title: Str) {
+  tab.click("Cases")
+  tab.click(css(".cases a", showing: title))
+}
+
+fn stamps(tab: BrowserTab) -> List<Text> {
+  tab.click("Cases")
+  tab.texts(css(".cases .stamp")).map(it => it.lower_ascii())
+}
+
+test "in any order of failed saves and another tab's, both cases end up with all their work" {
+  (tab, other) = (open_tab("/?case=1"), open_tab("/?case=2", browser: "other"))
+  var here = List<Text>(), there = List<Text>()
+  for name in ["A1", "B1", "C1"] {
+    turn = each("fails", "saves", "heard", "unheard")
+    tab.set_storage_full(turn == "fails")
+    if turn is "fails" | "saves" {
+      shade(tab, name)
+      here.push(name)
+    } else {
+      work_in_other(tab, other, turn == "heard", () => shade(other, name))
+      there.push(name)
+    }
+
+    expect trampled(tab) == here.join(" ")
+  }
+
+  tab.set_storage_full(false)
+  shade(tab, "D1")
+  tab.reload()
+  expect trampled(tab) == (here + ["D1"]).join(" ")
+  tab.visit("/?case=2")
+  expect trampled(tab) == there.join(" ")
+}
+
+test "a win that wasn't saved goes in with the next change, though that's to another case" {
+  (tab, other) = (open_tab("/?case=1"), open_tab("/?case=2", browser: "other"))
+  tab.set_storage_full(true)
+  shade(tab, first_answer)
+  tab.click("Rest your case")
+  choose_case(tab, "Midnight")
+  work_in_other(tab, other, each(true, false), () => shade(other, "B1"))
+  shade(tab, "A1")
+  expect tab.is_visible(notice)
+
+  tab.set_storage_full(false)
+  shade(tab, "C1")
+  expect not tab.is_visible(notice)
+  tab.reload()
+  expect trampled(tab) == "A1 C1" and stamps(tab) == ["not guilty ★"]
+  tab.visit("/?case=2")
+  expect trampled(tab) == "B1"
+}
+
+test "work that wasn't saved gives way to another tab's on the same case, but its hint counts" {
+  (tab, other) = (open_tab("/"), open_tab("/", browser: "other"))
+  tab.set_storage_full(true)
+  shade(tab, "A1")
+  tab.press("h")
+  tab.set_storage_full(each(false, true))
+  is_heard = each(true, false)
+  work_in_other(tab, other, is_heard, () => shade(other, "C1"))
+
+  // A tab that has missed the other's work drops one move.
+  if not is_heard { shade(tab, "B1") }
+  expect trampled(tab) == "C1"
+  tab.set_storage_full(false)
+  shade(tab, "C2")
+  tab.reload()
+  expect trampled(tab) == "C1 C2"
+  shade(tab, "D2 C3 D3 C4")
+  tab.click("Rest your case")
+  expect stamps(tab) == ["not guilty"]
+}
+
+test "a hint that wasn't saved costs the star of a win in another tab" {
+  (tab, other) = (open_tab("/"), open_tab("/"))
+  shade(other, first_answer)
+  tab.set_storage_full(true)
+  tab.press("h")
+  tab.set_storage_full(false)
+  other.click("Rest your case")
+  other.reload()
+  expect stamps(other) == ["not guilty"]
+}
