@@ -116,3 +116,25 @@ test "a hint that wasn't saved costs the star of a win in another tab" {
   other.reload()
   expect stamps(other) == ["not guilty"]
 }
+
+test "a tab that has missed work on its case catches up with it, though storage is full" {
+  (tab, other) = (open_tab("/"), open_tab("/", browser: "other"))
+  work_in_other(tab, other, false, () => shade(other, "C1"))
+  tab.set_storage_full(true)
+  shade(tab, "A1 C2")
+  tab.set_storage_full(false)
+  shade(tab, "C3")
+  tab.reload()
+  expect trampled(tab) == "C1 C2 C3"
+}
+
+test "two tabs whose saves have both failed each save their own case, and keep the other's" {
+  (first, second) = (open_tab("/?case=1"), open_tab("/?case=2"))
+  for tab in [first, second] { tab.set_storage_full(true) }
+  for tab in [first, second] { shade(tab, "A1") }
+  for tab in [first, second] { tab.set_storage_full(false) }
+  shade(first, "B1")
+  shade(second, "C1")
+  for tab in [first, second] { tab.reload() }
+  expect trampled(first) == "A1 B1" and trampled(second) == "A1 C1"
+}

@@ -38,9 +38,9 @@ pub fn read_archive(text: Str) -> Archive? {
   Archive { files: unread.files.filter_map(it => json.try_decode<CaseFile>(it.text())) }
 }
 
-pub fn Archive.file(self, docket: Docket) -> CaseFile? {
-  @files.first_where(it => it.id == docket.id())
-}
+pub fn Archive.file(self, docket: Docket) -> CaseFile? { @file_with(docket.id()) }
+
+fn Archive.file_with(self, id: Str) -> CaseFile? { @files.first_where(it => it.id == id) }
 
 pub fn Archive.progress_on(self, docket: Docket) -> Progress? { (try @file(docket)).progress }
 
@@ -81,8 +81,75 @@ pub fn Archive.record(edit self, docket: Docket, progress: Progress) {
   has_had_hint = progress.has_had_hint or (@progress_on(docket) is some(was) and was.has_had_hint)
   win = @win(docket)
     else progress.verdict.map(verdict => Win { verdict, was_unaided: not has_had_hint })
-  @files.retain(it => it.id != id)
-  @files.push(CaseFile { id, progress: Progress { ..progress, has_had_hint }, win })
+  @put(CaseFile { id, progress: Progress { ..progress, has_had_hint }, win })
+}
+
+// Puts back the files that this tab has changed and failed to save. `ours` was made from `base`,
+// and other tabs have since made `base` into this archive.
+pub fn Archive.restore(edit self, ours: Archive, base: Archive) {
+  // A case that this tab has no unsaved change to is left as the other tabs have it.
+  claim every file in old @files {
+    if not can_be_forgotten(file) and ours.files.all(it => it.id != file.id or base.files.has(it)) {
+      @files.has(file)
+    }
+  }
+
+  for file in ours.changed_since(base) {
+    theirs = @file_with(file.id)
+    @put(if theirs is some(later) { reconciled(file, later, base.file_with(file.id)) } else { file })
+  }
+}
+
+// Whether this archive and `ours`, which were both made from `base`, have changed the same case.
+pub fn Archive.clashes_with(self, ours: Archive, base: Archive) -> Bool {
+  ours.changed_since(base).any(it => @file_with(it.id) != base.file_with(it.id))
+}
+
+fn Archive.changed_since(self, base: Archive) -> List<CaseFile> {
+  @files.filter(it => not base.files.has(it))
+}
+
+// Both files were made from `base`. Each try at saving reads storage afresh, so all that happened
+// to the `unsaved` one came first.
+fn reconciled(unsaved: CaseFile, later: CaseFile, base: CaseFile?) -> CaseFile {
+  claim result.id == unsaved.id
+
+  // No tab saves over another's shading or marks. If there are none to lose, the unsaved ones go in.
+  claim if base is some(was) and later.progress.notes != was.progress.notes {
+    result.progress.notes == later.progress.notes
+  }
+  claim if base is none and later.is_begun() { result.progress.notes == later.progress.notes }
+  claim if base == later { result.progress.notes == unsaved.progress.notes }
+
+  // Neither tab's hint or win is lost, and a win that came after a hint has no star.
+  claim if unsaved.progress.has_had_hint or later.progress.has_had_hint {
+    result.progress.has_had_hint
+  }
+  claim if unsaved.win is not none { result.win == unsaved.win }
+  claim if later.win is not none { result.win is not none }
+  claim if unsaved.win is none and result.win is some(win) and win.was_unaided {
+    later.win == win and not unsaved.progress.has_had_hint
+  }
+
+  has_moved_on = if base is some(was) {
+    later.progress.notes != was.progress.notes or later.progress.verdict != was.progress.verdict
+  } else {
+    later.is_begun()
+  }
+
+  work = if has_moved_on { later.progress } else { unsaved.progress }
+  had_hint_first = unsaved.progress.has_had_hint
+  CaseFile {
+    id: unsaved.id,
+    progress: Progress { ..work, has_had_hint: had_hint_first or later.progress.has_had_hint },
+    win: unsaved.win
+      else later.win.map(it => Win { ..it, was_unaided: it.was_unaided and not had_hint_first }),
+  }
+}
+
+fn Archive.put(edit self, file: CaseFile) {
+  @files.retain(it => it.id != file.id)
+  @files.push(file)
 
   if @files.count(can_be_forgotten) > max_other_files
       and @files.find_where(can_be_forgotten) is some(oldest) {

@@ -3,11 +3,18 @@ import storage
 import ../cases/docket { Docket }
 import ./archive { Archive, Progress, read_archive }
 
+const key = "pigs-day-in-court"
+
 // This goes up whenever another tab saves.
 pub var outside_changes = 0
 
+// What storage held when a save last failed. The archive is that, with the unsaved changes.
+var text_at_failure: Text? = none
+
 live slot =
-  storage.slot("pigs-day-in-court", Archive {}, from_text: read_archive, on.outside_change: { @outside_changes += 1 })
+  storage.slot(key, Archive {}, from_text: read_archive, on.outside_change: { @outside_changes += 1 })
+
+live other_tabs = storage.watch(key, on.outside_change: catch_up_if_clashing())
 
 pub live archive = @slot.value
 
@@ -16,5 +23,31 @@ pub fn progress_on(docket: Docket) -> Progress? { @archive.progress_on(docket) }
 // `seen` is the progress that the change was made on. If another tab has moved on from that, its
 // work stays, and arrives here as an outside change.
 pub fn save(docket: Docket, seen: Progress, progress: Progress) {
+  catch_up()
   @slot.change(it => if (it.progress_on(docket) else seen) == seen { it.record(docket, progress) })
+  if @slot.has_failed { @text_at_failure = Storage.get(:local, key) }
 }
+
+// After a failed save, the slot won't take another tab's archive or save over it. So the two are
+// put together here.
+fn catch_up() {
+  if not @slot.has_failed { return }
+  text = Storage.get(:local, key)
+  if text == @text_at_failure { return }
+
+  var merged = archive_in(text)
+  merged.restore(@archive, archive_in(@text_at_failure))
+  @slot.set(merged)
+  @text_at_failure = text
+  @outside_changes += 1
+}
+
+// A tab that's working on the same case has to learn of an unsaved hint at once. Other changes wait
+// for the next move, since storage has no lock, and several tabs might answer at the same moment.
+fn catch_up_if_clashing() {
+  if not @slot.has_failed { return }
+  theirs = archive_in(Storage.get(:local, key))
+  if theirs.clashes_with(@archive, archive_in(@text_at_failure)) { catch_up() }
+}
+
+fn archive_in(text: Text?) -> Archive { read_archive(text else "") else Archive {} }
