@@ -42,7 +42,8 @@ pub view Bench(edit trial: Trial, lesson: Str, epilogue: Str) {
   </section>
 }
 
-// On a phone the bench may be below the screen, so its first objection is repeated above the garden.
+// On a phone the bench may be below the screen, so its first objection is repeated above the
+// garden.
 pub view Outcry(trial: Trial) {
   if trial.hint is none and trial.ruling is none and trial.objections().first() is some(objection) {
     <p class="outcry" aria-hidden="true">

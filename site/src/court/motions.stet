@@ -9,7 +9,8 @@ pub view Motions(edit trial: Trial, next: Docket) {
   fn rest() {
     @trial.rest()
 
-    // A verdict disables the button. The focus waits just before the link, where Enter does nothing.
+    // A verdict disables the button. The focus waits just before the link, where Enter does
+    // nothing.
     if @trial.is_over() { Window.focus("motions") }
 
     // On a phone, the ruling would otherwise be given off the bottom of the screen.

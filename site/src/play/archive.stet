@@ -96,7 +96,9 @@ pub fn Archive.restore(edit self, ours: Archive, base: Archive) {
 
   for file in ours.changed_since(base) {
     theirs = @file_with(file.id)
-    @put(if theirs is some(later) { reconciled(file, later, base.file_with(file.id)) } else { file })
+    @put(
+      if theirs is some(later) { reconciled(file, later, base.file_with(file.id)) } else { file }
+    )
   }
 }
 
@@ -114,10 +116,12 @@ fn Archive.changed_since(self, base: Archive) -> List<CaseFile> {
 fn reconciled(unsaved: CaseFile, later: CaseFile, base: CaseFile?) -> CaseFile {
   claim result.id == unsaved.id
 
-  // No tab saves over another's shading or marks. If there are none to lose, the unsaved ones go in.
+  // No tab saves over another's shading or marks. If there are none to lose, the unsaved ones go
+  // in.
   claim if base is some(was) and later.progress.notes != was.progress.notes {
     result.progress.notes == later.progress.notes
   }
+
   claim if base is none and later.is_begun() { result.progress.notes == later.progress.notes }
   claim if base == later { result.progress.notes == unsaved.progress.notes }
 
@@ -125,6 +129,7 @@ fn reconciled(unsaved: CaseFile, later: CaseFile, base: CaseFile?) -> CaseFile {
   claim if unsaved.progress.has_had_hint or later.progress.has_had_hint {
     result.progress.has_had_hint
   }
+
   claim if unsaved.win is not none { result.win == unsaved.win }
   claim if later.win is not none { result.win is not none }
   claim if unsaved.win is none and result.win is some(win) and win.was_unaided {

@@ -11,8 +11,9 @@ pub var outside_changes = 0
 // What storage held when a save last failed. The archive is that, with the unsaved changes.
 var text_at_failure: Text? = none
 
-live slot =
-  storage.slot(key, Archive {}, from_text: read_archive, on.outside_change: { @outside_changes += 1 })
+live slot = storage.slot(key, Archive {}, from_text: read_archive, on.outside_change: {
+  @outside_changes += 1
+})
 
 live other_tabs = storage.watch(key, on.outside_change: catch_up_if_clashing())
 

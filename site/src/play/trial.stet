@@ -80,7 +80,8 @@ pub fn Trial.catch_up(edit self, saved: Progress) {
   claim @has_had_hint == (old @has_had_hint or saved.has_had_hint)
 
   is_hint_owed = @hint is not none and not saved.has_had_hint
-  self = Trial.resume(@case, Progress { ..saved, has_had_hint: @has_had_hint or saved.has_had_hint })
+  self =
+    Trial.resume(@case, Progress { ..saved, has_had_hint: @has_had_hint or saved.has_had_hint })
   if is_hint_owed { @use_hint() }
 }
 
