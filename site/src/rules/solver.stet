@@ -2,6 +2,7 @@
 // witness: supposing that they're reliable or mistaken, and following that to an absurdity.
 import ./deduction { Step, next_step }
 import ./evidence { Evidence, Objection }
+import ./household { Contradiction, Household }
 import ./notes { Mark, Move, Notes }
 import ./truth { Truth, is_possible, is_sound }
 import ./witness { Witness }
@@ -9,7 +10,10 @@ import ./witness { Witness }
 // A person can follow about this many steps in their head.
 pub const longest_chain = 4
 
-pub type Absurdity = belied_mark(Witness, Mark) | objection(Objection)
+pub type Absurdity =
+  | belied_mark(Witness, Mark)
+  | objection(Objection)
+  | clashing_marks(Household, Contradiction)
 
 pub data Refutation { witness: Witness, supposed: Mark, chain: List<Step>, absurdity: Absurdity }
 
@@ -106,7 +110,7 @@ fn refute(evidence: Evidence, notes: Notes, witness: Witness, supposed: Mark) ->
   none
 }
 
-fn find_absurdity(evidence: Evidence, notes: Notes) -> Absurdity? {
+pub fn find_absurdity(evidence: Evidence, notes: Notes) -> Absurdity? {
   claim every truth: Truth {
     if is_possible(truth, evidence, notes) { result is none }
   }

@@ -67,5 +67,6 @@ pub fn explain_absurdity(absurdity: Absurdity) -> Text {
     :belied_mark(witness, _) =>
       "{full_name(witness)} is mistaken, yet {witness.count} couldn’t be off by one."
     :objection(objection) => explain_objection(objection)
+    :clashing_marks(household, clash) => explain_objection(:testimony(household, clash))
   }
 }
