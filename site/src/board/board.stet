@@ -14,7 +14,7 @@ import ./scenery { GazeSign, Grounds }
 
 pub view Board(edit trial: Trial, edit attention: Attention, brush: Shade) {
   evidence = @trial.case.evidence
-  notes = @trial.notes
+  notes = @trial.notes()
   garden = evidence.garden
   width = board_width(garden)
 

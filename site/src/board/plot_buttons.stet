@@ -74,7 +74,7 @@ pub view PlotButtons(edit trial: Trial, brush: Shade, edit pointed: Plot?) {
     for plot in @garden.beds() {
       <button
         id="plot-{plot}"
-        aria-label="{plot_name(plot)}{gate_note(@garden, plot)}, {@trial.notes.shading[plot].name}"
+        aria-label="{plot_name(plot)}{gate_note(@garden, plot)}, {@trial.notes().shading[plot].name}"
         tabindex={if plot == @cursor { 0 } else { -1 }}
         style.grid-area="{spot_of(plot).row + 1} / {spot_of(plot).column + 1}"
         on.focus={@cursor = plot}

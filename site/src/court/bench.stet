@@ -26,13 +26,13 @@ pub view Bench(edit trial: Trial, lesson: Str, epilogue: Str) {
         <h2 class="verdict">{announce(verdict)}</h2>
         <p>{epilogue}</p>
         <p class="miscounts muted">
-          {list_miscounts(@trial.case.evidence, patch_of(@trial.notes.shading))}
+          {list_miscounts(@trial.case.evidence, patch_of(@trial.notes().shading))}
         </p>
       } else if @trial.hint is some(hint) {
         <h2 id="whisper" class="advising">"The clerk whispers"</h2>
         <Advice hint={hint}/>
       } else if @trial.ruling is some(:overruled(objection)) {
-        <Overruling objection={objection} undecided={@trial.notes.undecided_count()}/>
+        <Overruling objection={objection} undecided={@trial.notes().undecided_count()}/>
       } else if not objections.is_empty() {
         <Objections objections={objections}/>
       } else {

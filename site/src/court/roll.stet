@@ -12,7 +12,7 @@ pub view Roll(edit trial: Trial, edit attention: Attention) {
       <li class="family-{family_of(household.members[0]).name}">
         <p>
           <b>{kin_of(household.members[0])}</b> " "
-          <small>{progress(household, @trial.notes)}</small>
+          <small>{progress(household, @trial.notes())}</small>
         </p>
         <div class="members">
           for witness in household.members {

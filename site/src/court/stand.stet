@@ -20,7 +20,7 @@ pub view Stand(witness: Witness?, edit trial: Trial) {
 }
 
 view Testimony(witness: Witness, edit trial: Trial) {
-  notes = @trial.notes
+  notes = @trial.notes()
   household = @trial.case.evidence.households.first_where(it => it.members.has(witness)) else return
 
   <div class="portrait"><Person witness={witness} mark={notes.mark_on(witness)}/></div>
@@ -40,7 +40,7 @@ view Testimony(witness: Witness, edit trial: Trial) {
 }
 
 view MarkButton(witness: Witness, mark: Mark, edit trial: Trial, children: view()) {
-  is_set = @trial.notes.mark_on(witness) == mark
+  is_set = @trial.notes().mark_on(witness) == mark
 
   <button
     class="small choice-{mark.name}"

@@ -10,7 +10,7 @@ pub fn goat_mood(trial: Trial) -> Mood {
 }
 
 fn mood_behind(gate: Plot, trial: Trial) -> Mood {
-  if trial.notes.shading[gate] == :trampled {
+  if trial.notes().shading[gate] == :trampled {
     :worried
   } else if trial.is_over() {
     :glad

@@ -1,5 +1,6 @@
 // A case that's being played. Every change that the player makes goes through here.
 import extra/undo
+import ../rules/broken_rule { broken_rule }
 import ../rules/case { Case, has_one_answer }
 import ../rules/evidence {
   Objection, Ruling, Verdict, is_solution, leaves_nothing_out, names_a_member,
@@ -8,46 +9,55 @@ import ../rules/notes { Mark, Notes, corrected, true_mark }
 import ../rules/plots {
   Patch, Plot, Shade, Shading, Spot, can_become, patch_of, shading_of, spot_of,
 }
+import ../rules/solver { Absurdity }
 import ../rules/witness { Witness }
 import ./archive { Progress }
 import ./hint { Hint, has_slip, hint_for }
+import ./notebook { Notebook }
 
 // A drag of the brush. It only changes plots that are as its first plot was, so a sweep along a row
-// leaves earlier work alone.
-data Stroke { from: Shade, to: Shade, last: Spot }
+// leaves earlier work alone. It becomes a step to undo when it first changes one.
+data Stroke { from: Shade, to: Shade, last: Spot, has_drawn: Bool = false }
 
 pub type Trial {
   pub readonly case: Case,
-  pub readonly notes: Notes,
+  pub readonly notebook: Notebook,
   pub readonly ruling: Ruling? = none,
   pub readonly hint: Hint? = none,
   pub readonly has_had_hint: Bool = false,
-  history: undo.History<Notes>,
+  history: undo.History<Notebook>,
   stroke: Stroke? = none,
 }
   claim has_one_answer(@case)
   // Trees, and plots outside the fence, are never shaded.
   claim every plot: Plot {
-    @case.evidence.garden.is_bed(plot) or @notes.shading[plot] == :spared
+    @case.evidence.garden.is_bed(plot)
+      or (@notebook.ink.shading[plot] == :spared and @notes().shading[plot] == :spared)
   }
+  // The witness who is supposed has a mark in pencil, and no pencil lies over ink.
+  claim if @notebook.supposition is some(it) { it.fits(@notebook.ink, @case.evidence) }
+  // A verdict leaves no pencil.
+  claim if @ruling is some(:verdict(_)) { @notebook.supposition is none }
   // A verdict is only ever given on what really happened.
-  claim if @ruling is some(:verdict(_)) { patch_of(@notes.shading) == @case.damage }
+  claim if @ruling is some(:verdict(_)) { patch_of(@notes().shading) == @case.damage }
   // For as long as there's a verdict, it follows from the patch that's shaded.
   claim if @ruling is some(:verdict(verdict)) {
-    is_solution(@case.evidence, patch_of(@notes.shading))
-      and (verdict == :guilty) == (@notes.shading[@case.evidence.garden.sty_gate()] == :trampled)
+    is_solution(@case.evidence, patch_of(@notes().shading))
+      and (verdict == :guilty) == (@notes().shading[@case.evidence.garden.sty_gate()] == :trampled)
   }
   // An overruling stands only while it's true of the patch that's shaded.
   claim if @ruling is some(:overruled(objection)) {
-    not is_solution(@case.evidence, patch_of(@notes.shading))
-      and objection.is_true_of(@case.evidence, patch_of(@notes.shading))
+    not is_solution(@case.evidence, patch_of(@notes().shading))
+      and objection.is_true_of(@case.evidence, patch_of(@notes().shading))
   }
   // The court says one thing at a time, so a hint never hides a ruling that's still in force.
   claim @ruling is none or @hint is none
-  claim @ruling is none or @stroke is none
-  // A hint shows only while it's true of the notes as they stand, and is always counted.
-  claim if @hint is some(hint) { hint.is_true_of(@case, @notes) and @has_had_hint }
-  claim @hint is none or @stroke is none
+  claim if @stroke is some(stroke) {
+    @ruling is none or (not stroke.has_drawn and @ruling is some(:overruled(_)))
+  }
+  // A hint shows only while it's true of the ink as it stands, and is always counted.
+  claim if @hint is some(hint) { hint.is_true_of(@case, @notebook.ink) and @has_had_hint }
+  claim if @stroke is some(stroke) and stroke.has_drawn { @hint is none }
   // No move ever forgets a hint.
   claim every method { @has_had_hint or not old @has_had_hint }
 
@@ -55,8 +65,8 @@ pub fn Trial.new(take case: Case) -> Trial {
   proved require has_one_answer(case)
   claim result.case == case
 
-  notes = Notes.blank(case.evidence.garden)
-  Trial { case, notes, history: undo.History<Notes>.new() }
+  notebook = Notebook { ink: Notes.blank(case.evidence.garden) }
+  Trial { case, notebook, history: undo.History<Notebook>.new() }
 }
 
 // Saved progress may have been edited, so only its beds are read, and its verdict is heard again.
@@ -67,7 +77,7 @@ pub fn Trial.resume(take case: Case, progress: Progress?) -> Trial {
 
   var trial = Trial(case)
   saved = progress else return trial
-  trial.show(saved.notes)
+  trial.show(Notebook { ink: saved.notes })
   trial.has_had_hint = saved.has_had_hint
   if saved.verdict is not none { trial.rest() }
   trial
@@ -88,8 +98,11 @@ pub fn Trial.catch_up(edit self, saved: Progress) {
 pub fn Trial.progress(self) -> Progress {
   claim result.has_had_hint == @has_had_hint
 
-  Progress { notes: @notes, has_had_hint: @has_had_hint, verdict: @verdict() }
+  Progress { notes: @notebook.ink, has_had_hint: @has_had_hint, verdict: @verdict() }
 }
+
+// The ink and the pencil together, which is what the court goes by.
+pub fn Trial.notes(self) -> read Notes { @notebook.notes() }
 
 pub fn Trial.verdict(self) -> Verdict? {
   // The pig is convicted only of its own damage, and cleared only of the goat's.
@@ -101,15 +114,19 @@ pub fn Trial.verdict(self) -> Verdict? {
 
 pub fn Trial.is_over(self) -> Bool { @verdict() is not none }
 
-pub fn Trial.is_ready(self) -> Bool { @notes.undecided_count() == 0 and @objections().is_empty() }
+pub fn Trial.is_ready(self) -> Bool { @notes().undecided_count() == 0 and @objections().is_empty() }
 
 pub fn Trial.can_undo(self) -> Bool { @history.can_undo() }
 pub fn Trial.can_redo(self) -> Bool { @history.can_redo() }
-pub fn Trial.is_blank(self) -> Bool { @notes == Notes.blank(@case.evidence.garden) }
+pub fn Trial.is_blank(self) -> Bool { @notes() == Notes.blank(@case.evidence.garden) }
 
 // What the court is judging. While an overruling stands, that has the undecided plots as spared.
 pub spec fn Trial.shading_in_court(self) -> Shading {
-  if @ruling is some(:overruled(_)) { shading_of(patch_of(@notes.shading)) } else { @notes.shading }
+  if @ruling is some(:overruled(_)) {
+    shading_of(patch_of(@notes().shading))
+  } else {
+    @notes().shading
+  }
 }
 
 // Marks are only the player's notes, so they never give rise to an objection.
@@ -122,7 +139,7 @@ pub fn Trial.objections(self) -> List<Objection> {
   }
 
   // A player who has made no slip never sees an objection, except beside an overruling's words.
-  claim if can_become(@notes.shading, @case.damage) and not result.is_empty() {
+  claim if can_become(@notes().shading, @case.damage) and not result.is_empty() {
     @ruling is some(:overruled(_)) and @hint is none
   }
 
@@ -136,11 +153,11 @@ pub fn Trial.objections(self) -> List<Objection> {
   claim if @ruling is some(:overruled(objection)) {
     result == [objection]
   } else {
-    leaves_nothing_out(result, @case.evidence, @notes.shading)
+    leaves_nothing_out(result, @case.evidence, @notes().shading)
   }
 
   if @ruling is some(:overruled(objection)) { return [objection] }
-  @case.evidence.objections(@notes.shading)
+  @case.evidence.objections(@notes().shading)
 }
 
 pub fn Trial.is_disputed(self, witness: Witness) -> Bool {
@@ -163,7 +180,7 @@ pub proof fn someone_is_disputed(trial: Trial) {
   }
 
   // Each objection is true of the patch that's drawn, and so names someone in its household.
-  drawn = patch_of(trial.notes.shading)
+  drawn = patch_of(trial.notes().shading)
   prove every objection in trial.objections() {
     if objection is :testimony(household, _) {
       any member in household.members { objection.is_against(member) }
@@ -187,43 +204,46 @@ pub fn Trial.disputed_plots(self) -> List<Plot> {
 }
 
 // Makes one change that can be undone.
-fn Trial.revise(edit self, notes: Notes) {
-  if notes == @notes { return }
-  @history.record(@notes)
-  @show(notes)
+fn Trial.revise(edit self, notebook: Notebook) {
+  if notebook == @notebook { return }
+  @history.record(@notebook)
+  @show(notebook)
 }
 
-// Only the beds are copied, wherever the notes came from.
-fn Trial.show(edit self, notes: Notes) {
+// The notebook is tidied, wherever it came from.
+fn Trial.show(edit self, notebook: Notebook) {
   @ruling = none
   @hint = none
-  @notes = Notes { ..notes, shading: @case.evidence.garden.beds_only(notes.shading) }
+  @notebook = notebook.tidied(@case.evidence)
   @stroke = none
 }
 
-// Beginning on a plot that already has the brush's shade rubs it out.
+// Beginning on a plot that already has the brush's shade rubs it out. A stroke that begins on
+// locked ink is for the undecided plots beyond it.
 pub fn Trial.begin_stroke(edit self, plot: Plot, brush: Shade) {
   @stroke = none
   if @is_over() or not @case.evidence.garden.is_bed(plot) { return }
-  from = @notes.shading[plot]
+  from = if @notebook.is_plot_locked(plot) { Shade.undecided } else { @notes().shading[plot] }
   to = if from == brush { Shade.undecided } else { brush }
-  @history.record(@notes)
-  @show(@notes.after(:shade([plot], to)))
   @stroke = Stroke { from, to, last: spot_of(plot) }
+  @extend_stroke(spot_of(plot))
 }
 
 // A quick drag skips over plots, so this fills in the line from where it last was. Either end may
 // be outside the fence.
 pub fn Trial.extend_stroke(edit self, spot: Spot) {
   stroke = @stroke else return
-  for crossed in @case.evidence.garden.beds() {
-    if lies_on_line(spot_of(crossed), stroke.last, spot)
-        and @notes.shading[crossed] == stroke.from {
-      @notes.shading[crossed] = stroke.to
-    }
+  crossed = @case.evidence.garden.beds().filter(
+    it => lies_on_line(spot_of(it), stroke.last, spot) and @notes().shading[it] == stroke.from
+  )
+
+  shaded = @notebook.after(:shade(crossed, stroke.to))
+  draws = shaded != @notebook
+  if draws {
+    if stroke.has_drawn { @show(shaded) } else { @revise(shaded) }
   }
 
-  @stroke = Stroke { ..stroke, last: spot }
+  @stroke = Stroke { ..stroke, last: spot, has_drawn: stroke.has_drawn or draws }
 }
 
 // Only a row or a column is filled in, since it isn't plain which plots a slanting line crosses.
@@ -236,60 +256,94 @@ fn lies_on_line(spot: Spot, from: Spot, to: Spot) -> Bool {
 pub fn Trial.end_stroke(edit self) { @stroke = none }
 
 pub fn Trial.mark(edit self, witness: Witness, mark: Mark) {
-  if not @is_over() { @revise(@notes.after(:mark([witness], mark))) }
+  if not @is_over() { @revise(@notebook.after(:mark([witness], mark))) }
+}
+
+pub fn Trial.broken_rule(self) -> Absurdity? { broken_rule(@case.evidence, @notes()) }
+
+pub fn Trial.can_suppose(self, witness: Witness) -> Bool {
+  not @is_over()
+    and @notebook.supposition is none
+    and @notes().mark_on(witness) == :unmarked
+    and @broken_rule() is none
+}
+
+pub fn Trial.suppose(edit self, witness: Witness, mark: Mark) {
+  if @can_suppose(witness) { @revise(@notebook.supposing(witness, mark)) }
+}
+
+pub fn Trial.supposed_witness(self) -> Witness? {
+  supposition = try @notebook.supposition
+  @case.evidence.witnesses().first_where(it => it.who == supposition.who)
+}
+
+pub fn Trial.withdraw(edit self) { @revise(Notebook { ink: @notebook.ink }) }
+
+pub fn Trial.keep(edit self) { @revise(Notebook { ink: @notes() }) }
+
+// The opposite mark is the player's own note. Nobody checks that their steps were forced.
+pub fn Trial.conclude(edit self) {
+  witness = @supposed_witness() else return
+  if @broken_rule() is none { return }
+  opposite = if @notes().mark_on(witness) == :reliable { Mark.mistaken } else { Mark.reliable }
+  @revise(Notebook { ink: @notebook.ink.after(:mark([witness], opposite)) })
 }
 
 pub fn Trial.undo(edit self) {
-  var notes = copy @notes
-  if @history.undo(edit notes) { @show(notes) }
+  var notebook = copy @notebook
+  if @history.undo(edit notebook) { @show(notebook) }
 }
 
 pub fn Trial.redo(edit self) {
-  var notes = copy @notes
-  if @history.redo(edit notes) { @show(notes) }
+  var notebook = copy @notebook
+  if @history.redo(edit notebook) { @show(notebook) }
 }
 
-pub fn Trial.start_over(edit self) { @revise(Notes.blank(@case.evidence.garden)) }
+pub fn Trial.start_over(edit self) {
+  @revise(Notebook { ink: Notes.blank(@case.evidence.garden) })
+}
 
-// Follows the hint that's showing, or else asks for one, which withdraws any overruling.
+// Follows the hint that's showing, or else asks for one, which withdraws any overruling. Hints are
+// about the ink, so following one withdraws any supposition.
 pub fn Trial.use_hint(edit self) {
   claim @ruling is not some(:overruled(_))
 
   // Following a hint never leads into a slip.
-  claim if not has_slip(old @notes, @case) { not has_slip(@notes, @case) }
+  claim if not has_slip(old @notebook.ink, @case) { not has_slip(@notebook.ink, @case) }
 
-  if @hint is some(hint) and hint.move() is some(move) { return @revise(@notes.after(move)) }
+  if @hint is some(hint) and hint.move() is some(move) {
+    return @revise(Notebook { ink: @notebook.ink.after(move) })
+  }
+
   if @is_over() { return }
   @stroke = none
   @ruling = none
-  @hint = hint_for(@case, @notes)
+  @hint = hint_for(@case, @notebook.ink)
   @has_had_hint = true
 }
 
 pub fn Trial.can_follow_hint(self) -> Bool { @hint is some(hint) and hint.move() is not none }
 
-// Puts the shaded patch to the court. A verdict fills in the remaining plots and every mark.
+// Puts the shaded patch to the court. A verdict fills in the remaining plots and every mark,
+// all in ink.
 pub fn Trial.rest(edit self) {
-  claim @is_over() == is_solution(@case.evidence, patch_of(old @notes.shading))
-  claim @is_over() == (patch_of(old @notes.shading) == @case.damage)
+  claim @is_over() == is_solution(@case.evidence, patch_of(old @notes().shading))
+  claim @is_over() == (patch_of(old @notes().shading) == @case.damage)
   claim if @is_over() {
     every witness in @case.evidence.witnesses() {
-      @notes.mark_on(witness) == true_mark(witness, @case.damage)
+      @notes().mark_on(witness) == true_mark(witness, @case.damage)
     }
   }
 
-  patch = patch_of(@notes.shading)
+  patch = patch_of(@notes().shading)
   ruling = @case.evidence.rule_on(patch)
-  var notes = @notes
+  var notebook = @notebook
   if ruling is :verdict(_) {
-    notes = Notes {
-      shading: shading_of(patch),
-      marks: corrected(@notes.marks, @case.evidence.witnesses(), patch),
-    }
-
+    marks = corrected(@notes().marks, @case.evidence.witnesses(), patch)
+    notebook = Notebook { ink: Notes { shading: shading_of(patch), marks } }
     @history.clear()
   }
 
-  @show(notes)
+  @show(notebook)
   @ruling = ruling
 }

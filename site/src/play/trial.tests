@@ -1,5 +1,6 @@
 import ../cases/docket { Docket }
 import ../rules/plots { all_plots, plot_count, plot_name }
+import ../words/village { first_name }
 import ./archive { Archive, CaseFile, Win }
 
 // The first case has a tree on B3, and the goat did it.
@@ -10,7 +11,7 @@ fn first_case() -> Case { Docket.chapter(1).brief().case }
 fn plots_named(names: Str) -> List<Plot> { all_plots.filter(it => names.contains(plot_name(it))) }
 
 fn trampled(trial: Trial) -> Text {
-  all_plots.filter(it => trial.notes.shading[it] == :trampled).map(plot_name).join(" ")
+  all_plots.filter(it => trial.notes().shading[it] == :trampled).map(plot_name).join(" ")
 }
 
 test "an edited save can't shade a tree or a plot outside the fence, or choose its verdict" {
@@ -57,7 +58,7 @@ fn make_play(edit trial: Trial, play: Play) {
     :rest => trial.rest()
     :reload => trial = Trial.resume(trial.case, trial.progress())
     :draw_the_answer => for plot in 0..plot_count {
-      if (trial.notes.shading[plot] == :trampled) != plots_named(answer).has(plot) {
+      if (trial.notes().shading[plot] == :trampled) != plots_named(answer).has(plot) {
         trial.begin_stroke(plot, :trampled)
       }
     }
@@ -70,17 +71,17 @@ test "after any play, a reload loses nothing, and a change can be undone and red
   case = first_case()
   var trial = Trial(case)
   for play in plays + [:start_over, :draw_the_answer, :rest] {
-    before = copy trial.notes
+    before = copy trial.notes()
     make_play(edit trial, play)
     expect Trial.resume(case, trial.progress()).progress() == trial.progress()
 
-    after = copy trial.notes
+    after = copy trial.notes()
     if play is :press(_, _) | :mark(_, _) | :start_over | :hint and after != before {
       var undone = copy trial
       undone.undo()
-      expect undone.notes == before
+      expect undone.notes() == before
       undone.redo()
-      expect undone.notes == after
+      expect undone.notes() == after
     }
   }
 
@@ -109,4 +110,73 @@ test "whatever else is played, the first win has a star just when no hint came b
   }
 
   expect archive.win(:chapter(1)) == Win { verdict: :not_guilty, was_unaided: not was_helped }
+}
+
+fn plot_named(name: Str) -> Plot { plots_named(name)[0] }
+
+fn named(name: Str) -> Witness {
+  first_case().evidence.witnesses().first_where(it => first_name(it) == name) else panic("who?")
+}
+
+// C2 is trampled in ink, Clara is mistaken in ink, and Ada is supposed reliable.
+fn supposing_ada() -> Trial {
+  var trial = Trial(first_case())
+  trial.begin_stroke(plot_named("C2"), :trampled)
+  trial.mark(named("Clara"), :mistaken)
+  trial.suppose(named("Ada"), :reliable)
+  trial
+}
+
+test "a press on ink is no move, so it leaves a hint, an overruling and Redo alone" {
+  var trial = supposing_ada()
+  trial.begin_stroke(plot_named("A1"), :spared)
+  trial.undo()
+  if each(true, false) { trial.use_hint() } else { trial.rest() }
+  before = copy trial
+  trial.begin_stroke(plot_named("C2"), each(Shade.trampled, Shade.spared))
+  trial.mark(named(each("Ada", "Clara")), each(Mark.unmarked, Mark.reliable, Mark.mistaken))
+  expect (trial.notebook, trial.hint, trial.ruling) == (before.notebook, before.hint, before.ruling)
+  expect trial.can_redo()
+}
+
+test "a drag passes over ink, whether it begins there, shades or rubs out, and is one step" {
+  var trial = supposing_ada()
+  trial.begin_stroke(plot_named("C2"), :trampled)
+  for name in ["D2", "A2"] { trial.extend_stroke(spot_of(plot_named(name))) }
+  expect trampled(trial) == "A2 B2 C2 D2"
+  trial.begin_stroke(plot_named("A2"), :trampled)
+  trial.extend_stroke(spot_of(plot_named("D2")))
+  expect trial.notebook == supposing_ada().notebook
+  for _ in 0..2 { trial.undo() }
+  expect trial.notebook == supposing_ada().notebook
+}
+
+test "Withdraw leaves the ink, Keep adds the pencil to it, and Conclude adds the opposite mark" {
+  var trial = supposing_ada()
+  ink = copy trial.notebook.ink
+  trial.conclude()
+  expect trial.notebook == supposing_ada().notebook
+
+  // Ada says 1, and now has 2 in view.
+  trial.begin_stroke(plot_named("D2"), :trampled)
+  open = copy trial.notebook
+  for ending in ["withdraw", "keep", "conclude"] {
+    var expected = copy ink
+    match ending {
+      "withdraw" => trial.withdraw()
+      "keep" => {
+        trial.keep()
+        expected.shading[plot_named("D2")] = :trampled
+        expected.marks[named("Ada").who] = :reliable
+      }
+      else => {
+        trial.conclude()
+        expected.marks[named("Ada").who] = :mistaken
+      }
+    }
+
+    expect trial.notebook == Notebook { ink: expected }
+    trial.undo()
+    expect trial.notebook == open
+  }
 }

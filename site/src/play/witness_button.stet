@@ -16,13 +16,13 @@ table next_mark(mark: Mark) -> Mark {
 pub view WitnessButton(witness: Witness, edit trial: Trial, edit attention: Attention) {
   fn press() {
     if @attention.called == witness {
-      @trial.mark(witness, next_mark(@trial.notes.mark_on(witness)))
+      @trial.mark(witness, next_mark(@trial.notes().mark_on(witness)))
     }
 
     @attention.call(witness)
   }
 
-  mark = @trial.notes.mark_on(witness)
+  mark = @trial.notes().mark_on(witness)
 
   <button
     class="witness"
@@ -40,8 +40,8 @@ pub view WitnessButton(witness: Witness, edit trial: Trial, edit attention: Atte
     <Person
       witness={witness}
       mark={mark}
-      is_sweating={mark != :mistaken and not witness.can_be_right(@trial.notes.shading)}
-      is_mark_in_doubt={@trial.notes.belies_mark(witness)}
+      is_sweating={mark != :mistaken and not witness.can_be_right(@trial.notes().shading)}
+      is_mark_in_doubt={@trial.notes().belies_mark(witness)}
     />
     <span class="name">{first_name(witness)}</span>
   </button>
