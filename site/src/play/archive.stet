@@ -4,22 +4,32 @@ import ../cases/casebook { chapters }
 import ../cases/docket { Docket }
 import ../rules/evidence { Verdict }
 import ../rules/notes { Notes }
+import ./notebook { Notebook, Supposition }
 
 // The casebook's files and unfinished ones are kept for good, along with this many of the latest
 // others.
 const max_other_files = 50
 
-pub data Progress { notes: Notes, has_had_hint: Bool, verdict: Verdict? }
+// `notes` is only the ink, so a page from before there was pencil can't take any for ink.
+pub data Progress {
+  notes: Notes,
+  has_had_hint: Bool,
+  verdict: Verdict?,
+  supposition: Supposition? = none,
+}
+
+pub fn Progress.notebook(self) -> Notebook { Notebook { ink: @notes, supposition: @supposition } }
 
 // The first time that a case was closed. Starting it over doesn't take that away.
 pub data Win { verdict: Verdict, was_unaided: Bool }
 
 pub data CaseFile { id: Text, progress: Progress, win: Win? }
 
-// Whether anything is shaded or marked. Trees, and plots outside the fence, are saved as spared, so
-// an untouched garden is known by its having as many undecided plots as beds.
+// Whether anything is shaded or marked, in ink or pencil. Trees, and plots outside the fence, are
+// saved as spared, so an untouched garden is known by its having as many undecided plots as beds.
 pub fn CaseFile.is_begun(self) -> Bool {
   docket = Docket.from_id(@id) else return false
+  if @progress.supposition is not none { return true }
   notes = @progress.notes
   notes.undecided_count() < docket.bed_count() or notes.marks.any(it => it != :unmarked)
 }
@@ -53,7 +63,7 @@ pub fn Archive.chapters_won(self) -> Int {
 pub fn Archive.record(edit self, docket: Docket, progress: Progress) {
   claim @files.last() is some(file)
     and file.id == docket.id()
-    and file.progress.notes == progress.notes
+    and file.progress.notebook() == progress.notebook()
     and file.progress.verdict == progress.verdict
 
   // Once a case's file has a hint in it, no progress that's recorded takes it out. The first win
@@ -116,14 +126,17 @@ fn Archive.changed_since(self, base: Archive) -> List<CaseFile> {
 fn reconciled(unsaved: CaseFile, later: CaseFile, base: CaseFile?) -> CaseFile {
   claim result.id == unsaved.id
 
-  // No tab saves over another's shading or marks. If there are none to lose, the unsaved ones go
+  // No tab saves over another's ink or pencil. If there are none to lose, the unsaved ones go
   // in.
-  claim if base is some(was) and later.progress.notes != was.progress.notes {
-    result.progress.notes == later.progress.notes
+  claim if base is some(was) and later.progress.notebook() != was.progress.notebook() {
+    result.progress.notebook() == later.progress.notebook()
   }
 
-  claim if base is none and later.is_begun() { result.progress.notes == later.progress.notes }
-  claim if base == later { result.progress.notes == unsaved.progress.notes }
+  claim if base is none and later.is_begun() {
+    result.progress.notebook() == later.progress.notebook()
+  }
+
+  claim if base == later { result.progress.notebook() == unsaved.progress.notebook() }
 
   // Neither tab's hint or win is lost, and a win that came after a hint has no star.
   claim if unsaved.progress.has_had_hint or later.progress.has_had_hint {
@@ -137,7 +150,8 @@ fn reconciled(unsaved: CaseFile, later: CaseFile, base: CaseFile?) -> CaseFile {
   }
 
   has_moved_on = if base is some(was) {
-    later.progress.notes != was.progress.notes or later.progress.verdict != was.progress.verdict
+    later.progress.notebook() != was.progress.notebook()
+      or later.progress.verdict != was.progress.verdict
   } else {
     later.is_begun()
   }

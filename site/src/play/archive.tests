@@ -5,6 +5,12 @@ fn progress(verdict: Verdict?, has_had_hint: Bool = false) -> Progress {
   Progress { notes: Notes.blank(small_case().evidence.garden), has_had_hint, verdict }
 }
 
+fn supposing() -> Progress {
+  blank = progress(none)
+  notebook = blank.notebook().supposing(small_case().evidence.witnesses()[0], :reliable)
+  Progress { ..blank, supposition: notebook.supposition }
+}
+
 test "the first win stands, however the case is replayed" {
   var archive = Archive {}
   archive.record(:chapter(2), progress(:guilty, has_had_hint: true))
@@ -66,13 +72,14 @@ fn damaged(text: Str, damage: Damage) -> Text {
 }
 
 test "whatever damage some files have, the others are read as they were, in order" (
-  damages: [Damage?; 4],
+  damages: [Damage?; 5],
 ) {
   var archive = Archive {}
   archive.record(:chapter(1), progress(:not_guilty))
   archive.record(:sitting(:high, 7), progress(none, has_had_hint: true))
   archive.record(:chapter(2), progress(:guilty, has_had_hint: true))
   archive.record(:chapter(3), progress(none))
+  archive.record(:chapter(4), supposing())
 
   var texts = List<Text>(), sound = List<CaseFile>()
   for at, file in archive.files {
@@ -87,4 +94,15 @@ test "whatever damage some files have, the others are read as they were, in orde
 
 test "text that isn't a list of files can't be read at all" {
   expect read_archive(each("", "nonsense", `{"files":[`, `{"files":7}`, "[]")) is none
+}
+
+test "another tab's change to a supposition stands over unsaved work" {
+  (was, theirs) = each((progress(none), supposing()), (supposing(), progress(none)))
+  var base = Archive {}
+  base.record(:chapter(1), was)
+  var ours = copy base, later = copy base
+  ours.record(:chapter(1), Progress { ..was, has_had_hint: true })
+  later.record(:chapter(1), theirs)
+  later.restore(ours, base)
+  expect later.progress_on(:chapter(1)) == Progress { ..theirs, has_had_hint: true }
 }

@@ -77,7 +77,7 @@ pub fn Trial.resume(take case: Case, progress: Progress?) -> Trial {
 
   var trial = Trial(case)
   saved = progress else return trial
-  trial.show(Notebook { ink: saved.notes })
+  trial.show(saved.notebook())
   trial.has_had_hint = saved.has_had_hint
   if saved.verdict is not none { trial.rest() }
   trial
@@ -97,8 +97,14 @@ pub fn Trial.catch_up(edit self, saved: Progress) {
 
 pub fn Trial.progress(self) -> Progress {
   claim result.has_had_hint == @has_had_hint
+  claim result.notebook() == @notebook
 
-  Progress { notes: @notebook.ink, has_had_hint: @has_had_hint, verdict: @verdict() }
+  Progress {
+    notes: @notebook.ink,
+    has_had_hint: @has_had_hint,
+    verdict: @verdict(),
+    supposition: @notebook.supposition,
+  }
 }
 
 // The ink and the pencil together, which is what the court goes by.
@@ -269,6 +275,8 @@ pub fn Trial.can_suppose(self, witness: Witness) -> Bool {
 }
 
 pub fn Trial.suppose(edit self, witness: Witness, mark: Mark) {
+  require mark != :unmarked
+
   if @can_suppose(witness) { @revise(@notebook.supposing(witness, mark)) }
 }
 

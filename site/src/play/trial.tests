@@ -1,7 +1,8 @@
+import json
 import ../cases/docket { Docket }
 import ../rules/plots { all_plots, plot_count, plot_name }
 import ../words/village { first_name }
-import ./archive { Archive, CaseFile, Win }
+import ./archive { Archive, CaseFile, Win, read_archive }
 
 // The first case has a tree on B3, and the goat did it.
 const answer = "C1 C2 D2 C3 D3 C4"
@@ -43,6 +44,10 @@ type Play =
   | rest
   | reload
   | draw_the_answer
+  | suppose(u8, Bool)
+  | withdraw
+  | keep
+  | conclude
 
 fn make_play(edit trial: Trial, play: Play) {
   witnesses = trial.case.evidence.witnesses()
@@ -51,6 +56,13 @@ fn make_play(edit trial: Trial, play: Play) {
     :drag(plot) => trial.extend_stroke(spot_of(plot))
     :release => trial.end_stroke()
     :mark(which, mark) => trial.mark(witnesses[which % witnesses.size], mark)
+    :suppose(which, is_reliable) => trial.suppose(
+      witnesses[which % witnesses.size],
+      if is_reliable { :reliable } else { :mistaken },
+    )
+    :withdraw => trial.withdraw()
+    :keep => trial.keep()
+    :conclude => trial.conclude()
     :undo => trial.undo()
     :redo => trial.redo()
     :start_over => trial.start_over()
@@ -71,17 +83,17 @@ test "after any play, a reload loses nothing, and a change can be undone and red
   case = first_case()
   var trial = Trial(case)
   for play in plays + [:start_over, :draw_the_answer, :rest] {
-    before = copy trial.notes()
+    before = copy trial.notebook
     make_play(edit trial, play)
     expect Trial.resume(case, trial.progress()).progress() == trial.progress()
 
-    after = copy trial.notes()
-    if play is :press(_, _) | :mark(_, _) | :start_over | :hint and after != before {
+    after = copy trial.notebook
+    if play is not :drag(_) | :undo | :redo | :rest | :draw_the_answer and after != before {
       var undone = copy trial
       undone.undo()
-      expect undone.notes() == before
+      expect undone.notebook == before
       undone.redo()
-      expect undone.notes() == after
+      expect undone.notebook == after
     }
   }
 
@@ -179,4 +191,33 @@ test "Withdraw leaves the ink, Keep adds the pencil to it, and Conclude adds the
     trial.undo()
     expect trial.notebook == open
   }
+}
+
+test "a saved supposition that no play could have made is withdrawn, and its ink stays" {
+  saved = supposing_ada().progress()
+  var edited = saved.supposition else panic("Ada is supposed")
+  match each("stranger", "inked", "unmarked", "over shading", "over a mark", "tree") {
+    "stranger" => {
+      edited.who = 31
+      edited.notes.marks[31] = :reliable
+    }
+    "inked" => edited.who = named("Clara").who
+    "unmarked" => edited.who = named("Alf").who
+    "over shading" => edited.notes.shading[plot_named("C2")] = :spared
+    "over a mark" => edited.notes.marks[named("Clara").who] = :unmarked
+    else => edited.notes.shading[plot_named("B3")] = :trampled
+  }
+
+  trial = Trial.resume(first_case(), Progress { ..saved, supposition: edited })
+  expect trial.notebook == Notebook { ink: saved.notes }
+}
+
+test "a page that doesn't know of suppositions reads only the ink" {
+  var archive = Archive {}, trial = supposing_ada()
+  trial.begin_stroke(plot_named("A1"), :trampled)
+  archive.record(:chapter(1), trial.progress())
+  expect read_archive(json.encode(archive)) == archive
+  older = read_archive(json.encode(archive).replace("supposition", "unknown")) else Archive {}
+  resumed = Trial.resume(first_case(), older.progress_on(:chapter(1)))
+  expect trampled(resumed) == "C2" and resumed.notes().mark_on(named("Ada")) == :unmarked
 }
