@@ -36,3 +36,30 @@ pub fn highlighted(tab: BrowserTab, purpose: Str) -> Text {
 
   names.sorted().join(" ")
 }
+
+pub fn suppose(tab: BrowserTab, name: Str, mark: Str) {
+  tab.click(witness(name))
+  tab.click("Suppose {mark}")
+}
+
+// All that's said about cross-examining, apart from the buttons.
+pub fn cross_examination(tab: BrowserTab) -> List<Text> {
+  tab.texts(css(".cross-examination :is(h2, p)"))
+}
+
+// Every plot and witness that has a note, by their labels, as in "C2 trampled, Ada reliable in
+// pencil".
+pub fn notes(tab: BrowserTab) -> Text {
+  var found = List<Text>()
+  for part in tab.screen().split('[') {
+    label = part.cut(']').0.cut(':').0
+    (subject, some(state)) = label.cut_text(", ") else continue
+    note = "{subject.cut(' ').0} {state}"
+    if ["trampled", "spared", "reliable", "mistaken"].any(it => state.starts_with(it))
+        and not found.has(note) {
+      found.push(note)
+    }
+  }
+
+  found.join(", ")
+}

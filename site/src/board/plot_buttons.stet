@@ -72,9 +72,10 @@ pub view PlotButtons(edit trial: Trial, brush: Shade, edit pointed: Plot?) {
     on.contextmenu={event.prevent_default()}
   >
     for plot in @garden.beds() {
+      pencil_note = if @trial.notebook.is_plot_in_pencil(plot) { " in pencil" } else { "" }
       <button
         id="plot-{plot}"
-        aria-label="{plot_name(plot)}{gate_note(@garden, plot)}, {@trial.notes().shading[plot].name}"
+        aria-label="{plot_name(plot)}{gate_note(@garden, plot)}, {@trial.notes().shading[plot].name}{pencil_note}"
         tabindex={if plot == @cursor { 0 } else { -1 }}
         style.grid-area="{spot_of(plot).row + 1} / {spot_of(plot).column + 1}"
         on.focus={@cursor = plot}

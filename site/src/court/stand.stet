@@ -45,7 +45,7 @@ view MarkButton(witness: Witness, mark: Mark, edit trial: Trial, children: view(
   <button
     class="small choice-{mark.name}"
     aria-pressed={is_set}
-    disabled={@trial.is_over()}
+    disabled={@trial.is_over() or @trial.notebook.is_mark_locked(witness)}
     on.click={@trial.mark(witness, if is_set { :unmarked } else { mark })}
   >
     children()

@@ -2,6 +2,7 @@
 import widgets/shortcuts
 import ../board/board { Board }
 import ../court/bench { Bench, Outcry }
+import ../court/cross_examination { CrossExamination }
 import ../court/motions { Motions, consult_clerk }
 import ../court/roll { Roll }
 import ../court/stand { Stand }
@@ -65,6 +66,7 @@ pub view Hearing(docket: Docket, brief: Brief) {
       </div>
       <div class="proceedings">
         <Motions trial={edit @trial} next={docket.next()}/>
+        if not @trial.is_over() { <CrossExamination called={@attention.called} trial={edit @trial}/> }
         <Bench trial={edit @trial} lesson={brief.lesson} epilogue={brief.epilogue}/>
         <Stand witness={@attention.called} trial={edit @trial}/>
         <Roll trial={edit @trial} attention={edit @attention}/>

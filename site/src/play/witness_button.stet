@@ -23,6 +23,7 @@ pub view WitnessButton(witness: Witness, edit trial: Trial, edit attention: Atte
   }
 
   mark = @trial.notes().mark_on(witness)
+  is_in_pencil = @trial.notebook.is_mark_in_pencil(witness)
 
   <button
     class="witness"
@@ -32,7 +33,7 @@ pub view WitnessButton(witness: Witness, edit trial: Trial, edit attention: Atte
     class.disputed={@trial.is_disputed(witness)}
     class.hinted={@trial.hint is some(hint) and hint.concerns(witness)}
     class.named={@trial.hint is not none}
-    aria-label="{full_name(witness)} says {witness.count}, {mark.name}"
+    aria-label="{full_name(witness)} says {witness.count}, {mark.name}{if is_in_pencil { " in pencil" } else { "" }}"
     on.click={press()}
     on.pointerenter={if not event.touch { @attention.pointed = witness }}
     on.pointerleave={@attention.pointed = none}

@@ -1,0 +1,22 @@
+/* It keeps its height as witnesses are called and marked, so that nothing moves under the pointer. */
+.cross-examination {
+  display: grid;
+  align-content: center;
+  gap: .25rem;
+  min-height: 4.4rem;
+  padding: .3rem .6rem;
+  border: 2px dashed var(--rule);
+  border-radius: 12px;
+  outline: none;
+}
+
+.supposing { border-color: var(--muted-foreground); background: var(--sheet) }
+
+h2 { margin: 0; font-size: 1rem; line-height: 1.2 }
+p { margin: 0; font-size: .85rem; line-height: 1.25 }
+.notice { text-align: center; color: var(--muted-foreground) }
+.finding { min-height: 2lh }
+.finding b { color: var(--alarm) }
+
+.choices { display: grid; grid-auto-flow: column; grid-auto-columns: 1fr; gap: .4rem }
+.choices > :not(.primary) { box-shadow: inset 0 0 0 1px var(--rule) }
