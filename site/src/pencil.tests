@@ -139,3 +139,24 @@ test "an overruling leaves a supposition open, and a verdict ends it, with a sta
   tab.click("Cases")
   expect tab.texts(css(".cases .stamp")).map(it => it.lower_ascii()) == ["not guilty ★"]
 }
+
+test "pencil is drawn in other shapes than ink, and joins up with it, until it's kept" {
+  tab = open_tab("/")
+  trample(tab, "C1")
+  spare(tab, "A1")
+  for _ in 0..3 { tab.click(witness("Clara")) }
+  suppose(tab, "Ada", "reliable")
+  trample(tab, "C2")
+  spare(tab, "A2")
+  expect tab.texts(css(".bed.pencil")) == ["A2", "C2"] and tab.count(css(".paper")) == 2
+  expect tab.attribute(css(".mud"), "d") == "M250 50h0"
+  expect tab.attribute(css(".hatching"), "d") == "M250 50h0M250 50v100M250 150h0"
+  for place in [".board", ".roll", ".stand"] {
+    expect tab.texts(css("{place} .person:has(.slip) .count")) == ["1"]
+  }
+
+  expect tab.attribute("Reliable", "aria-description") == "in pencil"
+  tab.click("Keep")
+  expect tab.count(css(".pencil, .paper, .hatching, .slip")) == 0
+  expect tab.attribute(css(".mud"), "d") == "M250 50h0M250 50v100M250 150h0"
+}

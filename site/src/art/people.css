@@ -14,3 +14,10 @@
 .mark-mistaken .seal { fill: #33241f }
 .mark-mistaken .placard { fill: #33241f }
 .mark-mistaken .count { fill: #ffd964 }
+
+.slip { fill: #fdfcf7; stroke: #3d4450; stroke-width: 3; stroke-dasharray: 7 4 }
+.pencil .seal { display: none }
+.pencil :is(.tick, .off-by-one) { stroke: #3d4450 }
+.pencil .placard { fill: #fdfcf7; stroke-width: 2.5; stroke-dasharray: 7 6; stroke-linecap: butt }
+.pencil.mark-mistaken .placard { fill: #c3c7ce }
+.pencil .count { fill: #2b1d15 }

@@ -24,11 +24,13 @@ pub view Person(
   mark: Mark,
   is_sweating: Bool = false,
   is_mark_in_doubt: Bool = false,
+  is_mark_in_pencil: Bool = false,
 ) {
   family = family_of(witness)
 
   <svg
     class="person family-{family.name} mark-{mark.name}"
+    class.pencil={is_mark_in_pencil}
     viewBox="-50 -58 100 114"
     aria-hidden="true"
   >
@@ -44,7 +46,7 @@ pub view Person(
     if is_sweating {
       <path class="sweat" d="M-29-26q11 15 0 18q-11-3 0-18Z"/>
     }
-    <MarkBadge mark={mark} is_in_doubt={is_mark_in_doubt}/>
+    <MarkBadge mark={mark} is_in_doubt={is_mark_in_doubt} is_in_pencil={is_mark_in_pencil}/>
   </svg>
 }
 
@@ -66,8 +68,10 @@ view Head(who: Int, is_abashed: Bool) {
   />
 }
 
-view MarkBadge(mark: Mark, is_in_doubt: Bool) {
+// A mark in ink is on a round seal, and one in pencil is on a square of paper.
+view MarkBadge(mark: Mark, is_in_doubt: Bool, is_in_pencil: Bool) {
   <g transform="translate(32 -3)">
+    if is_in_pencil { <rect class="slip" x="-17" y="-17" width="34" height="34"/> }
     match mark {
       :unmarked => {}
       _ if is_in_doubt => {

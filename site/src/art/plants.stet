@@ -26,6 +26,17 @@ pub view UnknownCabbage() {
   </g>
 }
 
+// A cabbage that's only been spared in pencil.
+pub view SketchedCabbage() {
+  <g fill="#fff" stroke="#3d4450" stroke-width="3" stroke-linecap="round">
+    for leaf in 0..6 {
+      <path transform="rotate({leaf * 60})" d="M0 0C-24-9-22-32-6-32Q0-37 6-32C22-32 24-9 0 0Z"/>
+    }
+    <circle r="18" fill="#cfe8b4"/>
+    <path d="M-15-9Q5-13 8 15M1-5Q7-13 14-10" fill="none"/>
+  </g>
+}
+
 pub view TornLeaves() {
   <g stroke="#33471f" stroke-width="1.5" stroke-linejoin="round">
     <path d="M-29-5C-33-22-18-30-7-27l-5 7 3 6-8 1-2 8Z" fill="#86a653"/>

@@ -1,14 +1,18 @@
-// Draws the plots as the player has shaded them.
-import ../art/plants { AppleTree, Cabbage, TornLeaves, UnknownCabbage }
+// Draws the plots as the player has shaded them. Pencil is a sketch on paper, with a dashed edge.
+import ../art/plants { AppleTree, Cabbage, SketchedCabbage, TornLeaves, UnknownCabbage }
+import ../play/notebook { Notebook }
 import ../rules/garden { Garden }
 import ../rules/plots { Shading, all_plots, grid_size, plot_name }
 import ../rules/trail { neighbors }
 import ./layout { Point, move_to, on_fence, plot_center }
 
-pub view Beds(garden: Garden, shading: Shading) {
+pub view Beds(garden: Garden, notebook: Notebook) {
+  shading = notebook.notes().shading
+
   for plot in garden.beds() {
     <rect
       class="soil soil-{shading[plot].name}"
+      class.paper={notebook.is_plot_in_pencil(plot)}
       transform={move_to(plot_center(plot))}
       x="-48"
       y="-48"
@@ -17,14 +21,18 @@ pub view Beds(garden: Garden, shading: Shading) {
       rx="9"
     />
   }
-  <Mud shading={shading}/>
+  if notebook.supposition is not none { <Hatching shading={shading}/> }
+  <Mud shading={notebook.ink.shading}/>
   for plot in garden.beds() {
-    <g class="bed bed-{shading[plot].name}" transform={move_to(plot_center(plot))}>
+    is_in_pencil = notebook.is_plot_in_pencil(plot)
+    <g class="bed bed-{shading[plot].name}" class.pencil={is_in_pencil} transform={move_to(plot_center(plot))}>
       <rect class="edge" x="-50" y="-50" width="100" height="100"/>
       // Each plant is turned its own way, so that the rows don't look stamped out.
       <g transform="rotate({plot * 137})">
         match shading[plot] {
           :undecided => <UnknownCabbage/>
+          :trampled if is_in_pencil => {}
+          :spared if is_in_pencil => <SketchedCabbage/>
           :trampled => <g class="pop"><TornLeaves/></g>
           :spared => <g class="pop"><Cabbage/></g>
         }
@@ -44,6 +52,18 @@ view GateTag(at: Point, label: Str, color: Literal) {
     <rect x="-29" y="-11" width="58" height="22" rx="11" fill={color}/>
     <text y="6">{label}</text>
   </g>
+}
+
+// This lies under the mud, so it shows only where the damage is in pencil, and joins that to the
+// ink.
+view Hatching(shading: Shading) {
+  outline = mud_path(shading)
+
+  <pattern id="hatching" width="13" height="13" patternUnits="userSpaceOnUse" patternTransform="rotate(45)">
+    <rect width="13" height="13" fill="#e9dcc8"/>
+    <rect width="6" height="13" fill="#3d4450"/>
+  </pattern>
+  <path class="hatching" d={outline} stroke="url(#hatching)" stroke-width="68" stroke-linecap="round"/>
 }
 
 view Mud(shading: Shading) {

@@ -21,7 +21,7 @@ pub view Board(edit trial: Trial, edit attention: Attention, brush: Shade) {
   <div class="board">
     <svg class="drawing" viewBox="{-path_width} {-path_width} {width} {width}" aria-hidden="true">
       <Grounds garden={garden}/>
-      <Beds garden={garden} shading={notes.shading}/>
+      <Beds garden={garden} notebook={@trial.notebook}/>
       if @trial.is_over() {
         <Hoofprints garden={garden} patch={patch_of(notes.shading)}/>
       }

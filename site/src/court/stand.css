@@ -21,6 +21,7 @@ p { margin: 0 }
 
 .choice-reliable[aria-pressed=true] { background: #23753a; color: #fff }
 .choice-mistaken[aria-pressed=true] { background: #33241f; color: #ffd964 }
+.pencil[aria-pressed=true] { background: #fdfcf7; color: #3d4450; border: 1px dashed }
 
 /* Where the stand is narrow, the longest tally takes another line. */
 @media (max-width: 1100px) {

@@ -23,7 +23,7 @@ view Testimony(witness: Witness, edit trial: Trial) {
   notes = @trial.notes()
   household = @trial.case.evidence.households.first_where(it => it.members.has(witness)) else return
 
-  <div class="portrait"><Person witness={witness} mark={notes.mark_on(witness)}/></div>
+  <div class="portrait"><Person witness={witness} mark={notes.mark_on(witness)} is_mark_in_pencil={@trial.notebook.is_mark_in_pencil(witness)}/></div>
   <header>
     <h2>{full_name(witness)}</h2>
     <MarkButton witness={witness} mark={:reliable} trial={edit @trial}>"Reliable"</MarkButton>
@@ -41,10 +41,13 @@ view Testimony(witness: Witness, edit trial: Trial) {
 
 view MarkButton(witness: Witness, mark: Mark, edit trial: Trial, children: view()) {
   is_set = @trial.notes().mark_on(witness) == mark
+  is_in_pencil = is_set and @trial.notebook.is_mark_in_pencil(witness)
 
   <button
     class="small choice-{mark.name}"
+    class.pencil={is_in_pencil}
     aria-pressed={is_set}
+    aria-description={if is_in_pencil { "in pencil" }}
     disabled={@trial.is_over() or @trial.notebook.is_mark_locked(witness)}
     on.click={@trial.mark(witness, if is_set { :unmarked } else { mark })}
   >

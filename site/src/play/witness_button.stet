@@ -43,6 +43,7 @@ pub view WitnessButton(witness: Witness, edit trial: Trial, edit attention: Atte
       mark={mark}
       is_sweating={mark != :mistaken and not witness.can_be_right(@trial.notes().shading)}
       is_mark_in_doubt={@trial.notes().belies_mark(witness)}
+      is_mark_in_pencil={is_in_pencil}
     />
     <span class="name">{first_name(witness)}</span>
   </button>
