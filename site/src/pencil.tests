@@ -1,6 +1,6 @@
 // Cross-examining a witness in pencil.
 import test_tabs { BrowserTab, css, open_tab }
-import ./player { cross_examination, notes, plot, spare, suppose, trample, witness }
+import ./player { cross_examination, first_answer, notes, plot, spare, suppose, trample, witness }
 
 with test_tabs
 
@@ -159,4 +159,54 @@ test "pencil is drawn in other shapes than ink, and joins up with it, until it's
   tab.click("Keep")
   expect tab.count(css(".pencil, .paper, .hatching, .slip")) == 0
   expect tab.attribute(css(".mud"), "d") == "M250 50h0M250 50v100M250 150h0"
+}
+
+test "Show me pencils in a hint's argument, in place of any supposition, and leaves its words" {
+  tab = open_tab("/?case=12")
+  if each(false, true) {
+    suppose(tab, "Dot", "mistaken")
+    trample(tab, "A7")
+  }
+
+  before = notes(tab)
+  tab.click("Ask for a hint")
+  advice = tab.texts(css(".advice"))
+  for _ in 0..2 { tab.click("Show me") }
+  expect notes(tab)
+    == [
+      in_pencil("C1 F1 C2 F2 C3 F3 C4 F4 C5 F5 C6 C7", "trampled"),
+      in_pencil("Ada Alf", "reliable"),
+      in_pencil("Agnes", "mistaken"),
+      in_pencil("Bess", "reliable"),
+    ].join(", ")
+
+  expect tab.texts(css(".advice")) == advice
+  expect cross_examination(tab)[0] == "Supposing that Bess Bramble is reliable."
+  expect advice[0].contains(cross_examination(tab)[1])
+
+  tab.click(each("Conclude", "Follow the hint"))
+  expect notes(tab) == "Bess mistaken" and cross_examination(tab).size == 1
+  for _ in 0..2 { tab.click("Undo") }
+  expect notes(tab) == before
+}
+
+test "a hint looks only at the ink, and following it withdraws the supposition in the same step" {
+  tab = open_tab("/")
+  suppose(tab, "Alf", "mistaken")
+  trample(tab, "A1")
+  tab.click("Ask for a hint")
+  expect tab.texts(css(".advice"))
+    == ["Clara Cobb says 5, but can see only 4 plots. So Clara is mistaken."]
+  expect not tab.is_visible("Show me")
+  expect notes(tab) == "A1 trampled in pencil, Alf mistaken in pencil"
+  tab.click("Follow the hint")
+  expect notes(tab) == "Clara mistaken"
+  tab.click("Undo")
+  expect notes(tab) == "A1 trampled in pencil, Alf mistaken in pencil"
+
+  tab.click("Withdraw")
+  trample(tab, first_answer)
+  tab.click("Rest your case")
+  tab.click("Cases")
+  expect tab.texts(css(".cases .stamp")).map(it => it.lower_ascii()) == ["not guilty"]
 }

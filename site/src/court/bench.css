@@ -4,6 +4,7 @@
 
 h2 { margin: 0; font-size: 1.1rem; line-height: 1.2 }
 p { margin: 0 }
+header { display: flex; justify-content: space-between; align-items: center }
 .advising { color: var(--advice) }
 .objecting { color: var(--alarm) }
 

@@ -29,7 +29,12 @@ pub view Bench(edit trial: Trial, lesson: Str, epilogue: Str) {
           {list_miscounts(@trial.case.evidence, patch_of(@trial.notes().shading))}
         </p>
       } else if @trial.hint is some(hint) {
-        <h2 id="whisper" class="advising">"The clerk whispers"</h2>
+        <header>
+          <h2 id="whisper" class="advising">"The clerk whispers"</h2>
+          if hint is :argument(:cross_examination(_)) {
+            <button class="small" on.click={@trial.show_hint()}>"Show me"</button>
+          }
+        </header>
         <Advice hint={hint}/>
       } else if @trial.ruling is some(:overruled(objection)) {
         <Overruling objection={objection} undecided={@trial.notes().undecided_count()}/>

@@ -332,6 +332,16 @@ pub fn Trial.use_hint(edit self) {
 
 pub fn Trial.can_follow_hint(self) -> Bool { @hint is some(hint) and hint.move() is not none }
 
+// Pencils in the whole argument of a hint that begins "Suppose", and leaves its words showing.
+pub fn Trial.show_hint(edit self) {
+  hint = copy @hint
+  :argument(:cross_examination(refutation)) = hint else return
+  var shown = @notebook.supposing(refutation.witness, refutation.supposed)
+  for step in refutation.chain { shown = shown.after(step.move) }
+  @revise(shown)
+  @hint = hint
+}
+
 // Puts the shaded patch to the court. A verdict fills in the remaining plots and every mark,
 // all in ink.
 pub fn Trial.rest(edit self) {

@@ -48,6 +48,7 @@ type Play =
   | withdraw
   | keep
   | conclude
+  | show_hint
 
 fn make_play(edit trial: Trial, play: Play) {
   witnesses = trial.case.evidence.witnesses()
@@ -63,6 +64,7 @@ fn make_play(edit trial: Trial, play: Play) {
     :withdraw => trial.withdraw()
     :keep => trial.keep()
     :conclude => trial.conclude()
+    :show_hint => trial.show_hint()
     :undo => trial.undo()
     :redo => trial.redo()
     :start_over => trial.start_over()
@@ -220,4 +222,22 @@ test "a page that doesn't know of suppositions reads only the ink" {
   older = read_archive(json.encode(archive).replace("supposition", "unknown")) else Archive {}
   resumed = Trial.resume(first_case(), older.progress_on(:chapter(1)))
   expect trampled(resumed) == "C2" and resumed.notes().mark_on(named("Ada")) == :unmarked
+}
+
+test "each cross-examination in the casebook, once shown, concludes as its hint does" {
+  var trial = Trial(Docket.chapter(each(8, 9, 11, 12)).brief().case), shown_count = 0
+  while trial.notes().undecided_count() > 0 {
+    trial.use_hint()
+    var shown = copy trial
+    trial.use_hint()
+    if shown.hint is not some(:argument(:cross_examination(_))) { continue }
+    shown.show_hint()
+    expect shown.hint is some(:argument(:cross_examination(it)))
+      and shown.broken_rule() == it.absurdity
+    shown.conclude()
+    expect shown.notebook == trial.notebook
+    shown_count += 1
+  }
+
+  expect shown_count > 0
 }
