@@ -1,6 +1,6 @@
 // What the court says has to be seen on a phone, where it's below the garden.
 import test_tabs { BoundingBox, BrowserTab, css, open_tab, wait }
-import ./player { plot, trample }
+import ./player { notes, plot, spare, trample, witness }
 
 with test_tabs
 
@@ -96,4 +96,76 @@ test "the garden stays put when shading it dismisses a long hint, however little
   garden = tab.bounding_box(css(".board"))
   tab.press("t")
   expect tab.count(css(".advice")) == 0 and tab.bounding_box(css(".board")) == garden
+}
+
+fn Phone.shows_garden_with(self, tab: BrowserTab, target: Str) -> Bool {
+  @shows(tab.bounding_box(css(".board"))) and @shows(tab.bounding_box(target))
+}
+
+test "a witness is cross-examined with the whole garden on screen, and shading doesn't move it" {
+  set_time_limit(120s)
+  phone = each(large, small)
+  tab = phone.open("12")
+  tab.tap(witness("Bess"))
+  expect phone.shows_garden_with(tab, css(".cross-examination"))
+  tab.tap("Suppose reliable")
+  garden = tab.bounding_box(css(".board"))
+  for name in "C1 C2 C3 C4 C5 C6 C7 F1".words() {
+    tab.tap(plot(name))
+    expect tab.bounding_box(css(".board")) == garden
+    expect phone.shows_garden_with(tab, css(".cross-examination"))
+  }
+
+  expect tab.has_text(css(".finding"), "That breaks a rule: Gert and Gus Gosling")
+  for label in tab.texts(css(".bed")) { tab.point_at(plot(label), 15.0, 15.0) }
+  tab.tap("Conclude")
+  expect notes(tab) == "Bess mistaken" and tab.bounding_box(css(".board")) == garden
+}
+
+// The first of these has the tallest heading, and the second the longest name.
+test "from anywhere on the page, supposing brings the garden and all its endings on screen" {
+  set_time_limit(120s)
+  phone = each(large, small)
+  (id, name) = each(("quarter-999999", "Ada"), ("12", "Fern"))
+  tab = phone.open(id)
+  for place in [".board", ".roll"] {
+    tab.press_in(css("{place} .witness[aria-label^='{name} ']"), "enter")
+    tab.press_in("Suppose mistaken", "enter")
+    expect phone.shows_garden_with(tab, css(".cross-examination"))
+    tab.press("ctrl+z")
+    tab.press_in(witness("Bess"), "enter")
+    scroll(tab, 2000.0)
+  }
+}
+
+test "Show me brings the garden on screen, with the supposition and the start of the hint" {
+  phone = each(large, small)
+  tab = phone.open("12")
+  tab.click("Ask for a hint")
+  expect phone.shows(tab.bounding_box("Show me"))
+  tab.click("Show me")
+  expect phone.shows_garden_with(tab, css(".cross-examination"))
+  expect phone.shows(tab.bounding_box(css(".advice li:first-child")))
+}
+
+// A Foxglove's name makes the longest reason.
+test "nothing below the garden moves as witnesses are called and marked, or as a rule breaks" {
+  set_time_limit(120s)
+  tab = each(large, small).open("12")
+  height = tab.bounding_box(css(".cross-examination")).height
+  for _ in 0..3 {
+    tab.click(witness("Fern"))
+    expect tab.bounding_box(css(".cross-examination")).height == height
+  }
+
+  spare(tab, "B7 C7 D7 E7 F7 D6 E6")
+  expect tab.has_text(css(".notice"), "Fern Foxglove is mistaken, yet 0 couldn’t be off by one.")
+  expect tab.bounding_box(css(".cross-examination")).height == height
+
+  tab.click("Start over")
+  tab.click("Suppose mistaken")
+  open_height = tab.bounding_box(css(".cross-examination")).height
+  spare(tab, "B7 C7 D7 E7 F7 D6 E6")
+  expect tab.has_text(css(".finding"), "Fern Foxglove is mistaken, yet 0 couldn’t be off by one.")
+  expect tab.bounding_box(css(".cross-examination")).height == open_height
 }

@@ -25,7 +25,11 @@ pub view Beds(garden: Garden, notebook: Notebook) {
   <Mud shading={notebook.ink.shading}/>
   for plot in garden.beds() {
     is_in_pencil = notebook.is_plot_in_pencil(plot)
-    <g class="bed bed-{shading[plot].name}" class.pencil={is_in_pencil} transform={move_to(plot_center(plot))}>
+    <g
+      class="bed bed-{shading[plot].name}"
+      class.pencil={is_in_pencil}
+      transform={move_to(plot_center(plot))}
+    >
       <rect class="edge" x="-50" y="-50" width="100" height="100"/>
       // Each plant is turned its own way, so that the rows don't look stamped out.
       <g transform="rotate({plot * 137})">
@@ -59,11 +63,23 @@ view GateTag(at: Point, label: Str, color: Literal) {
 view Hatching(shading: Shading) {
   outline = mud_path(shading)
 
-  <pattern id="hatching" width="13" height="13" patternUnits="userSpaceOnUse" patternTransform="rotate(45)">
+  <pattern
+    id="hatching"
+    width="13"
+    height="13"
+    patternUnits="userSpaceOnUse"
+    patternTransform="rotate(45)"
+  >
     <rect width="13" height="13" fill="#e9dcc8"/>
     <rect width="6" height="13" fill="#3d4450"/>
   </pattern>
-  <path class="hatching" d={outline} stroke="url(#hatching)" stroke-width="68" stroke-linecap="round"/>
+  <path
+    class="hatching"
+    d={outline}
+    stroke="url(#hatching)"
+    stroke-width="68"
+    stroke-linecap="round"
+  />
 }
 
 view Mud(shading: Shading) {

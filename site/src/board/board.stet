@@ -18,7 +18,7 @@ pub view Board(edit trial: Trial, edit attention: Attention, brush: Shade) {
   garden = evidence.garden
   width = board_width(garden)
 
-  <div class="board">
+  <div id="board" class="board">
     <svg class="drawing" viewBox="{-path_width} {-path_width} {width} {width}" aria-hidden="true">
       <Grounds garden={garden}/>
       <Beds garden={garden} notebook={@trial.notebook}/>

@@ -6,11 +6,17 @@ import ../rules/evidence { Objection }
 import ../rules/plots { patch_of }
 import ../words/rulings { announce, explain_objection, list_miscounts, verdict_name }
 import ./advice { Advice }
+import ./cross_examination { turn_to_supposition }
 
 pub view Bench(edit trial: Trial, lesson: Str, epilogue: Str) {
+  fn show_hint() {
+    @trial.show_hint()
+    turn_to_supposition()
+  }
+
   objections = @trial.objections()
 
-  <section id="bench" class="bench" aria-label="The court">
+  <section id="bench" class="bench" aria-label="The court" tabindex="-1">
     <div class="picture">
       <Courtroom
         pig={pig_mood(@trial)}
@@ -32,7 +38,7 @@ pub view Bench(edit trial: Trial, lesson: Str, epilogue: Str) {
         <header>
           <h2 id="whisper" class="advising">"The clerk whispers"</h2>
           if hint is :argument(:cross_examination(_)) {
-            <button class="small" on.click={@trial.show_hint()}>"Show me"</button>
+            <button class="small" on.click={show_hint()}>"Show me"</button>
           }
         </header>
         <Advice hint={hint}/>

@@ -7,7 +7,6 @@
   padding: .3rem .6rem;
   border: 2px dashed var(--rule);
   border-radius: 12px;
-  outline: none;
 }
 
 .supposing { border-color: var(--muted-foreground); background: var(--sheet) }
@@ -15,8 +14,15 @@
 h2 { margin: 0; font-size: 1rem; line-height: 1.2 }
 p { margin: 0; font-size: .85rem; line-height: 1.25 }
 .notice { text-align: center; color: var(--muted-foreground) }
+
+/* There's room for a reason from the start, so that it's on screen when it comes. */
 .finding { min-height: 2lh }
 .finding b { color: var(--alarm) }
 
 .choices { display: grid; grid-auto-flow: column; grid-auto-columns: 1fr; gap: .4rem }
 .choices > :not(.primary) { box-shadow: inset 0 0 0 1px var(--rule) }
+
+/* On a phone it comes straight after the garden and its brushes. */
+@media (max-width: 859px) {
+  .cross-examination { order: -1 }
+}

@@ -24,7 +24,14 @@ pub view CrossExamination(called: Witness?, edit trial: Trial) {
       <h2>"Cross-examine {full_name(witness)} in pencil"</h2>
       <div class="choices">
         for mark in [Mark.reliable, Mark.mistaken] {
-          <button class="small" on.click={@trial.suppose(witness, mark)}>"Suppose {mark.name}"</button>
+          <Choice
+            on.choose={
+              @trial.suppose(witness, mark)
+              turn_to_supposition()
+            }
+          >
+            "Suppose {mark.name}"
+          </Choice>
         }
       </div>
     } else {
@@ -38,23 +45,40 @@ view Supposing(witness: Witness, edit trial: Trial) {
 
   <h2>"Supposing that {full_name(witness)} is {@trial.notes().mark_on(witness).name}."</h2>
   <div class="choices">
-    <button class="small" on.click={@trial.withdraw()}>"Withdraw"</button>
-    <button class="small" on.click={@trial.keep()}>"Keep"</button>
-    <button
-      class="small"
+    <Choice on.choose={@trial.withdraw()}>"Withdraw"</Choice>
+    <Choice on.choose={@trial.keep()}>"Keep"</Choice>
+    // A button that's disabled drops the focus, but one that's replaced hands it to the section.
+    <Choice
+      key={broken_rule is none}
       class.primary={broken_rule is not none}
       disabled={broken_rule is none}
-      on.click={@trial.conclude()}
+      on.choose={@trial.conclude()}
     >
       "Conclude"
-    </button>
+    </Choice>
   </div>
   <p class="finding">
     if broken_rule is some(reason) {
       <b>"That breaks a rule: "</b>
       {explain_absurdity(reason)}
     } else {
-      <span class="muted">"No rule is broken so far. New shading and marks go in pencil, and your ink is locked."</span>
+      <span class="muted">
+        "No rule is broken so far. New shading and marks go in pencil, and your ink is locked."
+      </span>
     }
   </p>
+}
+
+// Other choices take this one's place once it's made, so the second click of a pair is ignored.
+view Choice(on.choose, children: view(), ...button) {
+  <button class="small" on.click={if event.click_count < 2 { on.choose() }} ...>
+    children()
+  </button>
+}
+
+// On a phone, this brings the supposition and the whole garden on screen together.
+pub fn turn_to_supposition() {
+  Window.focus("cross-examination")
+  Window.scroll_into_view("cross-examination")
+  Window.scroll_into_view("board")
 }

@@ -66,7 +66,9 @@ pub view Hearing(docket: Docket, brief: Brief) {
       </div>
       <div class="proceedings">
         <Motions trial={edit @trial} next={docket.next()}/>
-        if not @trial.is_over() { <CrossExamination called={@attention.called} trial={edit @trial}/> }
+        if not @trial.is_over() {
+          <CrossExamination called={@attention.called} trial={edit @trial}/>
+        }
         <Bench trial={edit @trial} lesson={brief.lesson} epilogue={brief.epilogue}/>
         <Stand witness={@attention.called} trial={edit @trial}/>
         <Roll trial={edit @trial} attention={edit @attention}/>

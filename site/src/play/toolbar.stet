@@ -18,11 +18,13 @@ pub view Toolbar(edit trial: Trial, edit brush: Shade) {
       </button>
     </div>
     <small class="muted">"Right-click for the other brush"</small>
-    <div class="history">
+    // Each key replaces its button as it's disabled, which hands its focus to the group.
+    <div class="history" role="group" aria-label="History" tabindex="-1">
       <button
         class="ghost icon"
         aria-label="Undo"
         data-tip="Undo"
+        key={@trial.can_undo()}
         disabled={not @trial.can_undo()}
         on.click={@trial.undo()}
       >
@@ -32,6 +34,7 @@ pub view Toolbar(edit trial: Trial, edit brush: Shade) {
         class="ghost icon"
         aria-label="Redo"
         data-tip="Redo"
+        key={@trial.can_redo()}
         disabled={not @trial.can_redo()}
         on.click={@trial.redo()}
       >
@@ -41,6 +44,7 @@ pub view Toolbar(edit trial: Trial, edit brush: Shade) {
         class="ghost icon"
         aria-label="Start over"
         data-tip="Start over"
+        key={@trial.is_blank()}
         disabled={@trial.is_blank()}
         on.click={@trial.start_over()}
       >
