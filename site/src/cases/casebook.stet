@@ -112,7 +112,7 @@ pub const chapters: List<Chapter> = [
   Chapter {
     title: "The Doctor’s Doubts",
     charge: "The doctor prescribes cabbage for everything, so the whole village had a motive.",
-    lesson: "If you’re stuck, cross-examine. Suppose that a witness is reliable, or mistaken, and follow it for a few steps. If that breaks a rule, they’re the opposite.",
+    lesson: "If you’re stuck, cross-examine. Call an unmarked witness, press Suppose reliable or Suppose mistaken, and follow it for a few steps in pencil. If that breaks a rule, Conclude that they’re the opposite. If not, Withdraw the pencil or Keep it.",
     epilogue: "The pig is found guilty, and carried through the street by grateful patients.",
     sketch: """
       -    D1*  B1↘  A3*  -    B3↓  -

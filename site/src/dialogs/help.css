@@ -5,7 +5,8 @@ p { margin: 0; line-height: 1.35 }
 b { display: block; font: 700 1.1rem/1.25 var(--font-heading) }
 
 .controls { display: grid; gap: 1rem 2rem; align-items: center; padding-top: 1rem; border-top: 1px solid var(--rule) }
-.controls p { margin-top: .4rem; font-size: .88rem }
+.pencil-help { padding-top: 1rem }
+:is(.controls, .pencil-help) p { margin-top: .4rem; font-size: .88rem }
 
 @media (min-width: 700px) {
   .controls { grid-template-columns: 1fr 15rem }

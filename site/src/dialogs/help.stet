@@ -69,5 +69,22 @@ pub view Help(on.close) {
       </div>
       <shortcuts.Sheet commands={commands}/>
     </div>
+    <div class="pencil-help">
+      <h3>"Cross-examining in pencil"</h3>
+      <p>
+        "Call an unmarked witness, and press " <strong>"Suppose reliable"</strong> " or "
+        <strong>"Suppose mistaken"</strong>
+        ". All that you had before is ink, and is locked. New shading and marks go in pencil, with dashed edges, and the court says if the two together break a rule. You can’t begin while your notes already break one."
+      </p>
+      <p>
+        <strong>"Withdraw"</strong> " rubs out the pencil, and " <strong>"Keep"</strong>
+        " turns it to ink. While a rule is broken, " <strong>"Conclude"</strong>
+        " withdraws and gives the witness the opposite mark. The court doesn’t check that your steps were forced."
+      </p>
+      <p>
+        "Supposing never costs a star. Hints look only at your ink, and one that begins “Suppose” offers "
+        <strong>"Show me"</strong> ", which pencils in its argument."
+      </p>
+    </div>
   </Frame>
 }
