@@ -5,6 +5,7 @@
 h2 { margin: 0; font-size: 1.1rem; line-height: 1.2 }
 p { margin: 0 }
 header { display: flex; justify-content: space-between; align-items: center }
+header button { box-shadow: inset 0 0 0 1px var(--rule) }
 .advising { color: var(--advice) }
 .objecting { color: var(--alarm) }
 
