@@ -1,6 +1,6 @@
 // What becomes of work whose save has failed.
 import test_tabs { BrowserTab, css, open_tab }
-import ./player { first_answer, plot, trample, trampled }
+import ./player { first_answer, notes, plot, suppose, trample, trampled }
 
 with test_tabs
 
@@ -137,4 +137,38 @@ test "two tabs whose saves have both failed each save their own case, and keep t
   shade(second, "C1")
   for tab in [first, second] { tab.reload() }
   expect trampled(first) == "A1 B1" and trampled(second) == "A1 C1"
+}
+
+test "a supposition that wasn't saved goes in with the next change, still in pencil" {
+  (tab, other) = (open_tab("/?case=1"), open_tab("/?case=2", browser: "other"))
+  shade(tab, "C1")
+  tab.set_storage_full(true)
+  suppose(tab, "Ada", "reliable")
+  shade(tab, "A2")
+  expect tab.is_visible(notice)
+  tab.set_storage_full(false)
+  work_in_other(tab, other, each(true, false), () => suppose(other, "Ada", "mistaken"))
+  shade(tab, "B2")
+  tab.reload()
+  expect notes(tab)
+    == "C1 trampled, A2 trampled in pencil, B2 trampled in pencil, Ada reliable in pencil"
+  tab.visit("/?case=2")
+  expect notes(tab) == "Ada mistaken in pencil"
+}
+
+test "a Keep that wasn't saved gives way to another tab's pencil on the same case" {
+  (tab, other) = (open_tab("/"), open_tab("/", browser: "other"))
+  suppose(tab, "Ada", "reliable")
+  tab.set_storage_full(true)
+  tab.click("Keep")
+  tab.set_storage_full(false)
+  is_heard = each(true, false)
+  work_in_other(tab, other, is_heard, () => shade(other, "C2"))
+
+  // A tab that has missed the other's work drops one move.
+  if not is_heard { shade(tab, "B1") }
+  expect notes(tab) == "C2 trampled in pencil, Ada reliable in pencil"
+  tab.click("Withdraw")
+  tab.reload()
+  expect notes(tab) == ""
 }

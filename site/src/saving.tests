@@ -1,5 +1,7 @@
 import test_tabs { BrowserTab, css, open_tab, wait }
-import ./player { first_answer, plot, spare, spared, trample, trampled, witness }
+import ./player {
+  cross_examination, first_answer, notes, plot, spare, spared, suppose, trample, trampled, witness,
+}
 
 with test_tabs
 
@@ -223,4 +225,56 @@ test "a first move is kept if another tab has only shaded a plot and rubbed it o
   toggle(tab, :a1)
   tab.reload()
   expect trampled(tab) == "A1"
+}
+
+fn adjourned(tab: BrowserTab) -> List<Text> {
+  tab.click("Cases")
+  titles = tab.texts(css(".adjourned b"))
+  tab.press("escape")
+  titles
+}
+
+test "a supposition begins a case, and another tab follows it and can withdraw it" {
+  set_time_limit(120s)
+  (first, second) = (open_tab("/?case=petty-1"), open_tab("/?case=petty-1"))
+  wait(1s)
+  suppose(first, "Ada", "reliable")
+  expect adjourned(first) == ["Petty Sessions, No. 1"]
+  trample(first, "A1")
+  expect notes(second) == "A1 trampled in pencil, Ada reliable in pencil"
+  expect cross_examination(second)[0] == "Supposing that Ada Appleby is reliable."
+  second.click("Withdraw")
+  for tab in [first, second] {
+    expect notes(tab) == "" and tab.count(css(".supposing")) == 0 and adjourned(tab) == []
+  }
+}
+
+test "a tab that missed the start or the end of a supposition drops its move, and inks nothing" {
+  (tab, other) = (open_tab("/"), open_tab("/", browser: "other"))
+  toggle(other, :a1)
+  suppose(other, "Ada", "reliable")
+  tab.store(:local, key, other.stored(:local, key), is_heard: false)
+  toggle(tab, :b1)
+  expect notes(tab) == "A1 trampled, Ada reliable in pencil"
+
+  other.click("Withdraw")
+  tab.store(:local, key, other.stored(:local, key), is_heard: false)
+  if each(true, false) { tab.click("Keep") } else { toggle(tab, :c1) }
+  expect notes(tab) == "A1 trampled"
+  tab.reload()
+  expect notes(tab) == "A1 trampled"
+}
+
+test "damage to one case's pencil costs only that case" {
+  tab = open_tab("/?case=2")
+  suppose(tab, "Ada", "mistaken")
+  tab.visit("/?case=1")
+  toggle(tab, :a1)
+  suppose(tab, "Ada", "reliable")
+  saved = tab.stored(:local, key) else panic("nothing was saved")
+  tab.store(:local, key, saved.replace("reliable", "reliabel"))
+  tab.reload()
+  expect notes(tab) == ""
+  tab.visit("/?case=2")
+  expect notes(tab) == "Ada mistaken in pencil"
 }
