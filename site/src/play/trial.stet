@@ -10,7 +10,8 @@ import ../rules/plots {
   Patch, Plot, Shade, Shading, Spot, can_become, patch_of, shading_of, spot_of,
 }
 import ../rules/solver { Absurdity }
-import ../rules/witness { Witness }
+import ../rules/truth { Truth, is_possible }
+import ../rules/witness { Villager, Witness }
 import ./archive { Progress }
 import ./hint { Hint, has_slip, hint_for }
 import ./notebook { Notebook }
@@ -60,6 +61,31 @@ pub type Trial {
   claim if @stroke is some(stroke) and stroke.has_drawn { @hint is none }
   // No move ever forgets a hint.
   claim every method { @has_had_hint or not old @has_had_hint }
+  // Supposing never costs a star. Only a hint does, here or in another tab.
+  claim every method except [use_hint, catch_up] { @has_had_hint == old @has_had_hint }
+  // Under a supposition, the ink and the supposed mark stay as they are. The public methods that
+  // are left out say what they leave, apart from undo and redo, which bring back a whole notebook.
+  claim every method except [
+    withdraw,
+    keep,
+    conclude,
+    rest,
+    use_hint,
+    show_hint,
+    start_over,
+    catch_up,
+    undo,
+    redo,
+    revise,
+    show,
+  ] {
+    if old @notebook.supposition is some(was) {
+      @notebook.ink == old @notebook.ink
+        and @notebook.supposition is some(now)
+        and now.who == was.who
+        and now.mark() == was.mark()
+    }
+  }
 
 pub fn Trial.new(take case: Case) -> Trial {
   proved require has_one_answer(case)
@@ -74,6 +100,9 @@ pub fn Trial.resume(take case: Case, progress: Progress?) -> Trial {
   proved require has_one_answer(case)
   claim result.case == case
   claim result.has_had_hint == (progress is some(saved) and saved.has_had_hint)
+  claim if progress is some(saved) and not result.is_over() {
+    result.notebook == saved.notebook().tidied(case.evidence)
+  }
 
   var trial = Trial(case)
   saved = progress else return trial
@@ -88,6 +117,7 @@ pub fn Trial.resume(take case: Case, progress: Progress?) -> Trial {
 pub fn Trial.catch_up(edit self, saved: Progress) {
   claim @case == old @case
   claim @has_had_hint == (old @has_had_hint or saved.has_had_hint)
+  claim @is_over() or @notebook == saved.notebook().tidied(@case.evidence)
 
   is_hint_owed = @hint is not none and not saved.has_had_hint
   self =
@@ -104,6 +134,13 @@ pub fn Trial.progress(self) -> Progress {
     has_had_hint: @has_had_hint,
     verdict: @verdict(),
     supposition: @notebook.supposition,
+  }
+}
+
+// A reload, or another tab, gets the ink as ink and the pencil as pencil.
+pub proof fn resumes_as_it_was(trial: Trial) {
+  claim if not trial.is_over() {
+    Trial.resume(trial.case, trial.progress()).notebook == trial.notebook
   }
 }
 
@@ -265,7 +302,26 @@ pub fn Trial.mark(edit self, witness: Witness, mark: Mark) {
   if not @is_over() { @revise(@notebook.after(:mark([witness], mark))) }
 }
 
-pub fn Trial.broken_rule(self) -> Absurdity? { broken_rule(@case.evidence, @notes()) }
+pub fn Trial.broken_rule(self) -> Absurdity? {
+  // A player whose ink and pencil agree with what really happened is never told of a broken rule.
+  claim if result is not none { has_slip(@notes(), @case) }
+
+  // With no slip in the notes, what really happened is an answer that agrees with them.
+  spec witnesses = @case.evidence.witnesses()
+  prove every a in witnesses {
+    every b in witnesses { a.who != b.who or a == b }
+  }
+
+  spec truth = Truth {
+    patch: @case.damage,
+    marks: corrected(@notes().marks, witnesses, @case.damage),
+  }
+
+  prove every witness in witnesses { truth.marks[witness.who] == true_mark(witness, @case.damage) }
+  prove has_slip(@notes(), @case) or is_possible(truth, @case.evidence, @notes())
+
+  broken_rule(@case.evidence, @notes())
+}
 
 pub fn Trial.can_suppose(self, witness: Witness) -> Bool {
   not @is_over()
@@ -276,6 +332,12 @@ pub fn Trial.can_suppose(self, witness: Witness) -> Bool {
 
 pub fn Trial.suppose(edit self, witness: Witness, mark: Mark) {
   require mark != :unmarked
+  claim @notebook.ink == old @notebook.ink
+  claim if not (old self).can_suppose(witness) {
+    @notebook == old @notebook
+  } else if @case.evidence.witnesses().has(witness) {
+    @notebook.supposition is some(it) and it.who == witness.who and it.mark() == mark
+  }
 
   if @can_suppose(witness) { @revise(@notebook.supposing(witness, mark)) }
 }
@@ -285,12 +347,30 @@ pub fn Trial.supposed_witness(self) -> Witness? {
   @case.evidence.witnesses().first_where(it => it.who == supposition.who)
 }
 
-pub fn Trial.withdraw(edit self) { @revise(Notebook { ink: @notebook.ink }) }
+pub fn Trial.withdraw(edit self) {
+  claim @notebook.supposition is none and @notebook.ink == old @notebook.ink
 
-pub fn Trial.keep(edit self) { @revise(Notebook { ink: @notes() }) }
+  @revise(Notebook { ink: @notebook.ink })
+}
+
+pub fn Trial.keep(edit self) {
+  claim @notebook.supposition is none and @notebook.ink == (old self).notes()
+
+  @revise(Notebook { ink: @notes() })
+}
 
 // The opposite mark is the player's own note. Nobody checks that their steps were forced.
 pub fn Trial.conclude(edit self) {
+  spec ink = old @notebook.ink
+  claim if old @notebook.supposition is some(was) and (old self).broken_rule() is not none {
+    @notebook.supposition is none and @notebook.ink.shading == ink.shading and every who: Villager {
+      mark = @notebook.ink.marks[who]
+      if who == was.who { mark != :unmarked and mark != was.mark() } else { mark == ink.marks[who] }
+    }
+  } else {
+    @notebook == old @notebook
+  }
+
   witness = @supposed_witness() else return
   if @broken_rule() is none { return }
   opposite = if @notes().mark_on(witness) == :reliable { Mark.mistaken } else { Mark.reliable }
@@ -308,6 +388,8 @@ pub fn Trial.redo(edit self) {
 }
 
 pub fn Trial.start_over(edit self) {
+  claim @notebook.supposition is none and @is_blank()
+
   @revise(Notebook { ink: Notes.blank(@case.evidence.garden) })
 }
 
@@ -315,6 +397,13 @@ pub fn Trial.start_over(edit self) {
 // about the ink, so following one withdraws any supposition.
 pub fn Trial.use_hint(edit self) {
   claim @ruling is not some(:overruled(_))
+
+  // Asking leaves the pencil alone, and following adds none of it to the ink.
+  claim if old @hint is some(hint) and hint.move() is some(move) {
+    @notebook == Notebook { ink: (old @notebook.ink).after(move) }.tidied(@case.evidence)
+  } else {
+    @notebook == old @notebook
+  }
 
   // Following a hint never leads into a slip.
   claim if not has_slip(old @notebook.ink, @case) { not has_slip(@notebook.ink, @case) }
@@ -334,6 +423,8 @@ pub fn Trial.can_follow_hint(self) -> Bool { @hint is some(hint) and hint.move()
 
 // Pencils in the whole argument of a hint that begins "Suppose", and leaves its words showing.
 pub fn Trial.show_hint(edit self) {
+  claim @notebook.ink == old @notebook.ink and @hint == old @hint
+
   hint = copy @hint
   :argument(:cross_examination(refutation)) = hint else return
   var shown = @notebook.supposing(refutation.witness, refutation.supposed)
@@ -347,6 +438,7 @@ pub fn Trial.show_hint(edit self) {
 pub fn Trial.rest(edit self) {
   claim @is_over() == is_solution(@case.evidence, patch_of(old @notes().shading))
   claim @is_over() == (patch_of(old @notes().shading) == @case.damage)
+  claim @is_over() or @notebook == old @notebook
   claim if @is_over() {
     every witness in @case.evidence.witnesses() {
       @notes().mark_on(witness) == true_mark(witness, @case.damage)
