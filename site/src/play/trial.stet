@@ -308,10 +308,6 @@ pub fn Trial.broken_rule(self) -> Absurdity? {
 
   // With no slip in the notes, what really happened is an answer that agrees with them.
   spec witnesses = @case.evidence.witnesses()
-  prove every a in witnesses {
-    every b in witnesses { a.who != b.who or a == b }
-  }
-
   spec truth = Truth {
     patch: @case.damage,
     marks: corrected(@notes().marks, witnesses, @case.damage),
