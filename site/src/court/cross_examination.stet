@@ -24,14 +24,15 @@ pub view CrossExamination(called: Witness?, edit trial: Trial) {
       <h2>"Cross-examine {full_name(witness)} in pencil"</h2>
       <div class="choices">
         for mark in [Mark.reliable, Mark.mistaken] {
-          <Choice
-            on.choose={
+          <button
+            class="small"
+            on.click={
               @trial.suppose(witness, mark)
               turn_to_supposition()
             }
           >
             "Suppose {mark.name}"
-          </Choice>
+          </button>
         }
       </div>
     } else {
@@ -45,17 +46,18 @@ view Supposing(witness: Witness, edit trial: Trial) {
 
   <h2>"Supposing that {full_name(witness)} is {@trial.notes().mark_on(witness).name}."</h2>
   <div class="choices">
-    <Choice on.choose={@trial.withdraw()}>"Withdraw"</Choice>
-    <Choice on.choose={@trial.keep()}>"Keep"</Choice>
+    <button class="small" on.click={@trial.withdraw()}>"Withdraw"</button>
+    <button class="small" on.click={@trial.keep()}>"Keep"</button>
     // A button that's disabled drops the focus, but one that's replaced hands it to the section.
-    <Choice
+    <button
+      class="small"
       key={broken_rule is none}
       class.primary={broken_rule is not none}
       disabled={broken_rule is none}
-      on.choose={@trial.conclude()}
+      on.click={@trial.conclude()}
     >
       "Conclude"
-    </Choice>
+    </button>
   </div>
   <p class="finding">
     if broken_rule is some(reason) {
@@ -67,13 +69,6 @@ view Supposing(witness: Witness, edit trial: Trial) {
       </span>
     }
   </p>
-}
-
-// Other choices take this one's place once it's made, so the second click of a pair is ignored.
-view Choice(on.choose, children: view(), ...button) {
-  <button class="small" on.click={if event.click_count < 2 { on.choose() }} ...>
-    children()
-  </button>
 }
 
 // On a phone, this brings the supposition and the whole garden on screen together.
