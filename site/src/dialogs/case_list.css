@@ -20,3 +20,6 @@ a:hover, a[aria-current] { border-color: var(--primary-text); box-shadow: 0 0 0 
 b { width: 100%; font: 700 1.1rem var(--font-heading) }
 small { color: var(--muted-foreground) }
 .stamp { font-size: .72rem }
+
+/* The margin clears the low corner of a tilted stamp. */
+.tally { width: 100%; margin-top: .2rem; color: inherit }

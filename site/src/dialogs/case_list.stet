@@ -4,6 +4,7 @@ import ../cases/casebook { chapters }
 import ../cases/court { Court }
 import ../cases/docket { CaseNumber, Docket, court_on, max_case_number }
 import ../play/saves
+import ../play/tally { Series, Wins, tally_of }
 import ../words/rulings { verdict_name }
 import ./frame { Frame }
 
@@ -12,6 +13,7 @@ pub view CaseList(current: Docket?, on.close) {
   var fresh: CaseNumber = 1 + Random.below(max_case_number)
   live adjourned = saves.archive.adjourned()
   live closed = saves.archive.chapters_won()
+  live wins = saves.archive.wins()
 
   <Frame title="The Casebook" on.close={on.close()}>
     <p class="muted closed">
@@ -35,6 +37,7 @@ pub view CaseList(current: Docket?, on.close) {
           docket={:daily(date)}
           title="Today’s case"
           detail={court_on(date).summary}
+          tally={tally_line(@wins, :daily)}
           current={current}
           on.choose={on.close()}
         />
@@ -44,6 +47,7 @@ pub view CaseList(current: Docket?, on.close) {
           docket={:sitting(court, @fresh)}
           title={court.title}
           detail={court.summary}
+          tally={tally_line(@wins, :court(court))}
           current={current}
           on.choose={on.close()}
         />
@@ -66,7 +70,22 @@ pub view CaseList(current: Docket?, on.close) {
   </Frame>
 }
 
-view Entry(docket: Docket, title: Str, detail: Str, current: Docket?, on.choose) {
+fn tally_line(wins: Wins, series: Series) -> Text? {
+  tally = tally_of(wins, series)
+  if tally.closed == 0 { return none }
+  label = if series == :daily { "Daily cases: " } else { "" }
+  stars = if tally.starred > 0 { ", {tally.starred} with a ★" } else { "" }
+  "{label}{tally.closed} closed{stars}"
+}
+
+view Entry(
+  docket: Docket,
+  title: Str,
+  detail: Str,
+  tally: Text? = none,
+  current: Docket?,
+  on.choose,
+) {
   <li>
     <a
       href="?case={docket.id()}"
@@ -83,6 +102,7 @@ view Entry(docket: Docket, title: Str, detail: Str, current: Docket?, on.choose)
       } else if saves.archive.file(docket) is some(file) and file.is_begun() {
         <small><i>"Begun"</i></small>
       }
+      if tally is some(line) { <small class="tally">{line}</small> }
     </a>
   </li>
 }

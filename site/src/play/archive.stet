@@ -5,6 +5,7 @@ import ../cases/docket { Docket }
 import ../rules/evidence { Verdict }
 import ../rules/notes { Notes }
 import ./notebook { Notebook, Supposition }
+import ./tally { Wins }
 
 // The casebook's files and unfinished ones are kept for good, along with this many of the latest
 // others.
@@ -58,6 +59,15 @@ pub fn Archive.win(self, docket: Docket) -> Win? { (try @file(docket)).win }
 
 pub fn Archive.chapters_won(self) -> Int {
   @files.count(it => it.win is not none and not is_outside_casebook(it))
+}
+
+pub fn Archive.wins(self) -> Wins {
+  var wins = Map<Text, Bool>()
+  for file in @files {
+    if file.win is some(win) { wins[file.id] = win.was_unaided }
+  }
+
+  wins
 }
 
 pub fn Archive.record(edit self, docket: Docket, progress: Progress) {

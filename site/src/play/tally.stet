@@ -1,0 +1,26 @@
+// Counts the fresh cases that have been won.
+import ../cases/court { Court }
+import ../cases/docket { Docket }
+
+// The id of each case that's been won, and whether that earned a star.
+pub type Wins = Map<Text, Bool>
+
+// The cases that are counted together.
+pub type Series = court(Court) | daily
+
+pub data Tally { closed: Int, starred: Int }
+
+pub fn tally_of(wins: Wins, series: Series) -> Tally {
+  Tally {
+    closed: wins.count((id, _) => series_of(id) == series),
+    starred: wins.count((id, has_star) => has_star and series_of(id) == series),
+  }
+}
+
+fn series_of(id: Str) -> Series? {
+  match try Docket.from_id(id) {
+    :chapter(_) => none
+    :sitting(court, _) => :court(court)
+    :daily(_) => :daily
+  }
+}

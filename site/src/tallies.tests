@@ -1,0 +1,148 @@
+// The tallies on the entries under "Fresh cases".
+import clock { FakeClock }
+import test_tabs { BrowserTab, css, open_tab, wait }
+import ./player { first_answer, plot, trample, trampled }
+
+with test_tabs
+
+const key = "pigs-day-in-court"
+
+table answer_to(id: Str) -> Str {
+  "1"          => first_answer
+  "petty-1"    => "A1 B1 C1 D1 A2 C2 A3 C3 D3 A4 B4"
+  "petty-2"    => "A2 D2 A3 C3 D3 A4 C4 D4 A5 B5 C5"
+  "quarter-1"  => "B3 C3 D3 A4 B4 C4 E4 F4 C5 D5 E5 F5 D6 F6"
+  "2027-01-04" => "A2 A3 B3 A4 C4 D4 E4 A5 B5 C5"
+  "2027-01-05" => "A1 B1 C1 D1 E1 A2 B2 C2 A3 B3 B4 C4"
+  else         => panic("that case's answer isn't listed")
+}
+
+fn open_case(tab: BrowserTab, id: Str) {
+  tab.visit("/?case={id}")
+  wait(1s)
+}
+
+fn rest_on(tab: BrowserTab, plots: Str) {
+  for name in plots.words() { tab.press_in(plot(name), "t") }
+  tab.click("Rest your case")
+  expect tab.count(css(".verdict")) == 1
+}
+
+fn win(tab: BrowserTab, id: Str, with_hint: Bool = false) {
+  open_case(tab, id)
+  if with_hint { tab.click("Ask for a hint") }
+  rest_on(tab, answer_to(id))
+}
+
+// Each tally in the open list, after its entry's title.
+fn shown(tab: BrowserTab) -> List<Text> {
+  titles = tab.texts(css(".cases a:has(.tally) b"))
+  lines = tab.texts(css(".cases .tally"))
+  List.filled_by(lines.size, at => "{titles[at]} | {lines[at]}")
+}
+
+fn tallies(tab: BrowserTab) -> List<Text> {
+  tab.click("Cases")
+  found = shown(tab)
+  tab.press("escape")
+  found
+}
+
+test "a court has no tally until a case is won there, and the top line doesn't count it" {
+  tab = open_tab("/")
+  expect tallies(tab) == []
+  win(tab, "petty-1")
+  tab.click("Cases")
+  expect shown(tab) == ["Petty Sessions | 1 closed, 1 with a ★"]
+  expect tab.texts(css(".closed"))[0].starts_with("0 of 12 cases closed.")
+  expect tab.name_of(css(".cases a:has(.tally)"))
+    == "Petty Sessions 5 × 5, by plain steps 1 closed, 1 with a ★"
+}
+
+test "each court counts its own wins and stars, and they outlast a reload" {
+  set_time_limit(120s)
+  tab = open_tab("/")
+  win(tab, "petty-1")
+  win(tab, "petty-2", with_hint: true)
+  win(tab, "quarter-1", with_hint: true)
+  for _ in 0..2 {
+    expect tallies(tab) == ["Petty Sessions | 2 closed, 1 with a ★", "Quarter Sessions | 1 closed"]
+    tab.reload()
+    wait(1s)
+  }
+}
+
+fn win_two_daily_cases(tab: BrowserTab) {
+  win(tab, "2027-01-04")
+  win(tab, "2027-01-05", with_hint: true)
+}
+
+test "the daily cases of other dates count on today's, and toward no court" {
+  tab = open_tab("/")
+  win_two_daily_cases(tab)
+  expect tallies(tab) == ["Today’s case | Daily cases: 2 closed, 1 with a ★"]
+}
+
+const noon_on_january_5 = 1_799_150_400_000
+
+test "on a phone, the whole tally is below its summary, and clear of the stamp"
+    with Clock = FakeClock { ms: noon_on_january_5 } {
+  set_time_limit(120s)
+  tab = open_tab("/")
+  tab.resize(360, 740)
+  win_two_daily_cases(tab)
+  tab.click("Cases")
+  expect shown(tab) == ["Today’s case | Daily cases: 2 closed, 1 with a ★"]
+
+  today = "a[href='?case=2027-01-05']"
+  tab.focus(css(today))
+  (entry, line) = (tab.bounding_box(css(today)), tab.bounding_box(css(".tally")))
+  summary = tab.bounding_box(css("{today} b + small"))
+  expect line.y >= summary.y + summary.height
+  expect not line.overlaps(tab.bounding_box(css("{today} .stamp")))
+  expect line.y + line.height <= min(entry.y + entry.height, 740.0)
+  expect line.x >= entry.x and line.x + line.width <= min(entry.x + entry.width, 360.0)
+  expect not tab.overflows_horizontally(css(".tally"))
+}
+
+test "neither a casebook win nor an overruled case is in a tally" {
+  tab = open_tab("/")
+  win(tab, "1")
+  open_case(tab, "petty-1")
+  trample(tab, "A1")
+  tab.click("Rest your case")
+  tab.click("Cases")
+  expect tab.texts(css(".closed"))[0].starts_with("1 of 12 cases closed.")
+  expect tab.texts(css(".adjourned b")) == ["Petty Sessions, No. 1"] and shown(tab) == []
+}
+
+test "an open list shows a win in another tab" {
+  (tab, other) = (open_tab("/"), open_tab("/"))
+  tab.click("Cases")
+  win(other, "quarter-1")
+  expect shown(tab) == ["Quarter Sessions | 1 closed, 1 with a ★"]
+}
+
+// The page wrote this before it had tallies. petty-1 was won with no hint, and petty-2 has only A2
+// trampled.
+const earlier_save: [u8] = embed "save_before_tallies.json"
+
+test "a save from before there were tallies opens as it was, and its win counts" {
+  tab = open_tab("/")
+  tab.store(:local, key, earlier_save.utf8_lossy())
+  open_case(tab, "petty-2")
+  expect tallies(tab) == ["Petty Sessions | 1 closed, 1 with a ★"] and trampled(tab) == "A2"
+  rest_on(tab, "D2 A3 C3 D3 A4 C4 D4 A5 B5 C5")
+  expect tallies(tab) == ["Petty Sessions | 2 closed, 2 with a ★"]
+}
+
+test "a case that's started over still counts, and winning it again changes nothing" {
+  tab = open_tab("/")
+  with_hint = each(true, false)
+  line = if with_hint { "1 closed" } else { "1 closed, 1 with a ★" }
+  win(tab, "petty-1", with_hint: with_hint)
+  tab.click("Start over")
+  expect tallies(tab) == ["Petty Sessions | {line}"]
+  win(tab, "petty-1", with_hint: not with_hint)
+  expect tallies(tab) == ["Petty Sessions | {line}"]
+}
