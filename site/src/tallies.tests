@@ -1,6 +1,8 @@
 // The tallies on the entries under "Fresh cases".
 import clock { FakeClock }
+import json
 import test_tabs { BrowserTab, css, open_tab, wait }
+import ./play/archive { Archive, CaseFile }
 import ./player { first_answer, plot, trample, trampled }
 
 with test_tabs
@@ -145,4 +147,59 @@ test "a case that's started over still counts, and winning it again changes noth
   expect tallies(tab) == ["Petty Sessions | {line}"]
   win(tab, "petty-1", with_hint: not with_hint)
   expect tallies(tab) == ["Petty Sessions | {line}"]
+}
+
+// An earlier save with all the closed cases that it could hold, and a star for each. The oldest is
+// petty-1, and the others are the High Court's.
+fn full_save() -> Text {
+  first = json.decode<Archive>(earlier_save).files[0]
+  others = List.filled_by(49, at => CaseFile { ..first, id: "high-{at + 1}" })
+  json.encode(Archive { files: [first] + others })
+}
+
+const high_court = "The High Court | 49 closed, 49 with a ★"
+
+fn has_file(tab: BrowserTab, id: Str) -> Bool {
+  json.decode<Archive>(tab.stored(:local, key) else "").files.any(it => it.id == id)
+}
+
+test "a win still counts once its case is forgotten, and just once if it's won again" {
+  set_time_limit(120s)
+  tab = open_tab("/")
+  tab.store(:local, key, full_save())
+  win(tab, "petty-2", with_hint: true)
+  expect not has_file(tab, "petty-1")
+  expect tallies(tab) == ["Petty Sessions | 2 closed, 1 with a ★", high_court]
+
+  win(tab, "petty-1", with_hint: true)
+  tab.visit("/?case=1")
+  expect tallies(tab) == ["Petty Sessions | 2 closed, 1 with a ★", high_court]
+}
+
+test "an earlier save's oldest win counts, though the first move since then forgets its case" {
+  (tab, other) = (open_tab("/"), open_tab("/?case=petty-2", browser: "other"))
+  wait(1s)
+  for name in answer_to("petty-2").words() { other.press_in(plot(name), "t") }
+  shaded = json.decode<Archive>(other.stored(:local, key) else "").files
+  tab.store(:local, key, json.encode(Archive {
+    files: json.decode<Archive>(full_save()).files + shaded,
+  }))
+
+  open_case(tab, "petty-2")
+  rest_on(tab, "")
+  tab.visit("/?case=1")
+  expect not has_file(tab, "petty-1")
+  expect tallies(tab) == ["Petty Sessions | 2 closed, 2 with a ★", high_court]
+}
+
+// An older page writes only the archive. This one has won high-50, and so forgotten petty-1.
+test "a tab that's still running an older page adds its wins, and takes none away" {
+  tab = open_tab("/?case=1")
+  tab.store(:local, key, full_save())
+  tab.press_in(plot("A1"), "t")
+  tab.store(:local, key, full_save().replace("petty-1", "high-50"), is_heard: each(true, false))
+  tab.press_in(plot("B1"), "t")
+  tab.reload()
+  expect tallies(tab)
+    == ["Petty Sessions | 1 closed, 1 with a ★", "The High Court | 50 closed, 50 with a ★"]
 }

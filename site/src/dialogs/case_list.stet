@@ -13,7 +13,7 @@ pub view CaseList(current: Docket?, on.close) {
   var fresh: CaseNumber = 1 + Random.below(max_case_number)
   live adjourned = saves.archive.adjourned()
   live closed = saves.archive.chapters_won()
-  live wins = saves.archive.wins()
+  live wins = saves.wins()
 
   <Frame title="The Casebook" on.close={on.close()}>
     <p class="muted closed">

@@ -1,9 +1,15 @@
-// Keeps the archive in the browser's storage.
+// Keeps the archive and the ledger in the browser's storage.
 import storage
 import ../cases/docket { Docket }
 import ./archive { Archive, Progress, read_archive }
+import ./ledger { Ledger }
+import ./tally { Wins }
 
 const key = "pigs-day-in-court"
+
+// The ledger is kept apart, since an older page would drop it from the archive, and so that a move
+// doesn't have to save every win again.
+const ledger_key = "pigs-day-in-court-wins"
 
 // This goes up whenever another tab saves.
 pub var outside_changes = 0
@@ -17,7 +23,11 @@ live slot = storage.slot(key, Archive {}, from_text: read_archive, on.outside_ch
 
 live other_tabs = storage.watch(key, on.outside_change: catch_up_if_clashing())
 
+live ledger = storage.slot(ledger_key, Ledger {})
+
 pub live archive = @slot.value
+
+pub fn wins() -> Wins { @ledger.value.first_wins(@archive.wins()) }
 
 pub fn progress_on(docket: Docket) -> Progress? { @archive.progress_on(docket) }
 
@@ -25,8 +35,21 @@ pub fn progress_on(docket: Docket) -> Progress? { @archive.progress_on(docket) }
 // work stays, and arrives here as an outside change.
 pub fn save(docket: Docket, seen: Progress, progress: Progress) {
   catch_up()
-  @slot.change(it => if (it.progress_on(docket) else seen) == seen { it.record(docket, progress) })
+  earlier_wins = @slot.change(it => {
+    before = it.wins()
+    if (it.progress_on(docket) else seen) == seen { it.record(docket, progress) }
+    before
+  })
+
   if @slot.has_failed { @text_at_failure = Storage.get(:local, key) }
+
+  // The archive may just have forgotten a win that an older page saved, and the ledger never saw.
+  note_wins(earlier_wins)
+  note_wins(@archive.wins())
+}
+
+fn note_wins(on_file: Wins) {
+  if @ledger.value.on_file != on_file { @ledger.change(it => it.follow(on_file)) }
 }
 
 // After a failed save, the slot won't take another tab's archive or save over it. So the two are
