@@ -203,3 +203,102 @@ test "a tab that's still running an older page adds its wins, and takes none awa
   expect tallies(tab)
     == ["Petty Sessions | 1 closed, 1 with a ★", "The High Court | 50 closed, 50 with a ★"]
 }
+
+const ledger_key = "pigs-day-in-court-wins"
+
+// The tabs are in two browsers, so that `tab` can miss what `other` saves, as if it were asleep.
+fn win_in_other(tab: BrowserTab, other: BrowserTab, id: Str, is_heard: Bool) {
+  for name in [key, ledger_key] { other.store(:local, name, tab.stored(:local, name)) }
+  win(other, id)
+
+  // A real tab writes both before another hears of either, so what `tab` writes in answer to the
+  // archive must come last.
+  for name in [ledger_key, key] {
+    tab.store(:local, name, other.stored(:local, name), is_heard: is_heard)
+  }
+}
+
+test "wins whose saves failed are saved at the next change, beside another tab's" {
+  set_time_limit(120s)
+  (tab, other) = (open_tab("/"), open_tab("/", browser: "other"))
+  tab.store(:local, key, full_save())
+  open_case(tab, "petty-2")
+  tab.set_storage_full(true)
+  rest_on(tab, answer_to("petty-2"))
+  expect tallies(tab) == ["Petty Sessions | 2 closed, 2 with a ★", high_court]
+
+  tab.set_storage_full(each(true, false))
+  win_in_other(tab, other, "quarter-1", each(true, false))
+  tab.set_storage_full(false)
+  tab.click("Start over")
+  expect not tab.is_visible("Your changes couldn't be saved on this device.")
+
+  // With the archive gone, only the ledger can tell.
+  tab.store(:local, key, none)
+  tab.visit("/?case=1")
+  expect tallies(tab) == [
+    "Petty Sessions | 2 closed, 2 with a ★",
+    "Quarter Sessions | 1 closed, 1 with a ★",
+    high_court,
+  ]
+}
+
+test "an open list shows a win in another tab, though its own tab's saves have failed" {
+  set_time_limit(120s)
+  (tab, other) = (open_tab("/?case=petty-1"), open_tab("/", browser: "other"))
+  wait(1s)
+  tab.set_storage_full(true)
+  rest_on(tab, answer_to("petty-1"))
+  tab.click("Cases")
+  win_in_other(tab, other, "petty-2", true)
+  expect shown(tab) == ["Petty Sessions | 2 closed, 2 with a ★"]
+}
+
+test "a hint that wasn't saved takes the star of another tab's win out of the tally too" {
+  set_time_limit(120s)
+  (tab, other) = (open_tab("/?case=petty-1"), open_tab("/", browser: "other"))
+  wait(1s)
+  tab.set_storage_full(true)
+  tab.press("h")
+  tab.set_storage_full(false)
+  is_heard = each(true, false)
+  win_in_other(tab, other, "petty-1", is_heard)
+  if not is_heard { tab.press_in(plot("A1"), "t") }
+  expect tallies(tab) == ["Petty Sessions | 1 closed"]
+  tab.store(:local, key, none)
+  tab.visit("/?case=1")
+  expect tallies(tab) == ["Petty Sessions | 1 closed"]
+}
+
+test "damage to the archive or to the ledger costs no win that the other has" {
+  tab = open_tab("/")
+  win(tab, "petty-1")
+  name = each(key, ledger_key)
+  saved = tab.stored(:local, name) else panic("nothing was saved")
+  tab.store(:local, name, each(saved.replace("true", "7"), Text("nonsense")))
+  tab.visit("/?case=1")
+  tab.press_in(plot("A1"), "t")
+  tab.reload()
+  expect tallies(tab) == ["Petty Sessions | 1 closed, 1 with a ★"]
+}
+
+test "one damaged win in the ledger costs no other" {
+  tab = open_tab("/?case=1")
+  tab.store(
+    :local,
+    ledger_key,
+    `{"on_file":{"high-1":"ture"},"forgotten":{"petty-1":true,"petty-2":7}}`,
+  )
+  win(tab, "quarter-1", with_hint: true)
+  tab.visit("/?case=1")
+  expect tallies(tab) == ["Petty Sessions | 1 closed, 1 with a ★", "Quarter Sessions | 1 closed"]
+}
+
+test "clearing storage clears the tallies" {
+  tab = open_tab("/")
+  win(tab, "petty-1")
+  tab.visit("/?case=1")
+  for name in [key, ledger_key] { tab.store(:local, name, none) }
+  tab.press_in(plot("A1"), "t")
+  expect tallies(tab) == []
+}

@@ -2,7 +2,7 @@
 import storage
 import ../cases/docket { Docket }
 import ./archive { Archive, Progress, read_archive }
-import ./ledger { Ledger }
+import ./ledger { Ledger, read_ledger }
 import ./tally { Wins }
 
 const key = "pigs-day-in-court"
@@ -23,7 +23,8 @@ live slot = storage.slot(key, Archive {}, from_text: read_archive, on.outside_ch
 
 live other_tabs = storage.watch(key, on.outside_change: catch_up_if_clashing())
 
-live ledger = storage.slot(ledger_key, Ledger {})
+live ledger = storage.slot(ledger_key, Ledger {}, from_text: read_ledger)
+live other_ledgers = storage.watch(ledger_key, on.outside_change: restore_ledger())
 
 pub live archive = @slot.value
 
@@ -49,7 +50,16 @@ pub fn save(docket: Docket, seen: Progress, progress: Progress) {
 }
 
 fn note_wins(on_file: Wins) {
+  restore_ledger()
   if @ledger.value.on_file != on_file { @ledger.change(it => it.follow(on_file)) }
+}
+
+// After a failed save, this takes in other tabs' wins, and tries again.
+fn restore_ledger() {
+  if not @ledger.has_failed { return }
+  var merged = read_ledger(Storage.get(:local, ledger_key) else "") else Ledger {}
+  merged.restore(@ledger.value)
+  @ledger.set(merged)
 }
 
 // After a failed save, the slot won't take another tab's archive or save over it. So the two are
@@ -62,6 +72,7 @@ fn catch_up() {
   var merged = archive_in(text)
   merged.restore(@archive, archive_in(@text_at_failure))
   @slot.set(merged)
+  note_wins(@archive.wins())
   @text_at_failure = text
   @outside_changes += 1
 }
