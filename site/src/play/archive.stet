@@ -62,6 +62,13 @@ pub fn Archive.chapters_won(self) -> Int {
 }
 
 pub fn Archive.wins(self) -> Wins {
+  claim every file in @files { file.win is none or result.has(file.id) }
+  claim every id, has_star in result {
+    any file in @files {
+      file.id == id and file.win is some(win) and win.was_unaided == has_star
+    }
+  }
+
   var wins = Map<Text, Bool>()
   for file in @files {
     if file.win is some(win) { wins[file.id] = win.was_unaided }

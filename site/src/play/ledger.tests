@@ -1,4 +1,3 @@
-import ../cases/court { Court }
 import ../cases/docket { Docket }
 import ../rules/notes { Notes }
 import ../rules/samples { small_case }
