@@ -23,3 +23,6 @@ small { color: var(--muted-foreground) }
 
 /* The margin clears the low corner of a tilted stamp. */
 .tally { width: 100%; margin-top: .2rem; color: inherit }
+
+/* Titles stay level across a row in which only some entries have a tally. */
+.cases:has(.tally) a { align-content: start }
