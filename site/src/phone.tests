@@ -1,6 +1,7 @@
 // What the court says has to be seen on a phone, where it's below the garden.
 import test_tabs { BoundingBox, BrowserTab, css, open_tab, wait }
 import ./player { notes, plot, spare, trample, witness }
+import ./pointer { scroll }
 
 with test_tabs
 
@@ -45,8 +46,6 @@ test "an objection is read beside the garden, which stays where it is and can al
   for label in tab.texts(css(".bed")) { tab.point_at(plot(label), 15.0, 15.0) }
   expect tab.bounding_box(plot("B2")) == before
 }
-
-fn scroll(tab: BrowserTab, pixels: F64) { tab.scroll_by(css("main"), 0.0, pixels) }
 
 // The last of these phones is on its side, where a cross-examination doesn't fit.
 test "however a hint is asked for, it shows from its first line, as far as it fits" {

@@ -1,0 +1,38 @@
+// Shading changes what the court says, and so the page's length, but never moves the garden.
+import test_tabs { BrowserTab, css, open_tab }
+import ./player { plot, trample, trampled }
+import ./pointer { Place, Pointer, middle, scroll }
+
+with test_tabs
+
+fn open_at(id: Str, width: Int, height: Int) -> BrowserTab {
+  tab = open_tab("/?case={id}")
+  tab.resize(width, height)
+  tab
+}
+
+test "a stroke that dismisses a hint stays on its row, at the bottom of a wide page" {
+  set_time_limit(120s)
+  (pointer, width) = each((Pointer.mouse, 1920), (Pointer.finger, 1366))
+  tab = open_at("12", width, 950)
+  tab.click("Ask for a hint")
+  scroll(tab, 2000.0)
+  garden = tab.bounding_box(css(".board"))
+  (from, to) = (middle(tab.bounding_box(plot("C3"))), middle(tab.bounding_box(plot("F3"))))
+  is_slip = each(false, true)
+
+  pointer.down(tab, from)
+  pointer.move(tab, if is_slip { Place { ..from, x: from.x + 1.0 } } else { to })
+  pointer.up(tab)
+  expect trampled(tab) == if is_slip { "C3" } else { "C3 D3 E3 F3" }
+  expect tab.bounding_box(css(".board")) == garden
+}
+
+test "rubbing out a plot withdraws an objection, and leaves the garden where it was" {
+  tab = open_at("12", 1920, 950)
+  trample(tab, "A6 A7 B6 B7 G6 G7")
+  scroll(tab, 2000.0)
+  garden = tab.bounding_box(css(".board"))
+  trample(tab, "G7")
+  expect trampled(tab) == "A6 B6 G6 A7 B7" and tab.bounding_box(css(".board")) == garden
+}
