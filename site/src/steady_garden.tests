@@ -36,3 +36,35 @@ test "rubbing out a plot withdraws an objection, and leaves the garden where it 
   trample(tab, "G7")
   expect trampled(tab) == "A6 B6 G6 A7 B7" and tab.bounding_box(css(".board")) == garden
 }
+
+// There are windows that the page overflows, that it just about fills, and that it falls short of,
+// and some that are too low for the garden. phone.tests has the upright phones.
+test "in any window, scrolled anywhere, the garden stays put as the court says more or less" {
+  set_time_limit(240s)
+  (id, width, height) = each(
+    ("12", 1920, 1200),
+    ("12", 1920, 950),
+    ("1", 1440, 900),
+    ("12", 860, 700),
+    ("12", 932, 430),
+    ("1", 800, 1200),
+    ("12", 750, 340),
+  )
+
+  tab = open_at(id, width, height)
+  (sty, shed) = (css(".plots [aria-label*='the sty']"), css(".plots [aria-label*='the shed']"))
+  for scrolled in [30.0, 200.0, 3000.0] {
+    tab.press("h")
+
+    // These dismiss the hint, raise an objection, withdraw it, and leave the garden blank.
+    for (gate, objections) in [(sty, 0), (shed, 1), (shed, 0), (sty, 0)] {
+      tab.focus(gate)
+      scroll(tab, -3000.0)
+      scroll(tab, scrolled)
+      garden = tab.bounding_box(css(".board"))
+      tab.press("t")
+      expect tab.count(css(".advice")) == 0 and tab.count(css(".objection")) == objections
+      if garden.y + garden.height > 0.0 { expect tab.bounding_box(css(".board")) == garden }
+    }
+  }
+}
