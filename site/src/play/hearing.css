@@ -20,8 +20,14 @@ hgroup .primer { margin-top: .5rem; font: .92rem/1.35 var(--font-sans); color: v
     justify-content: center;
     align-items: start;
     max-width: none;
+    min-height: 100dvh;
     padding: 0 1.25rem .5rem;
   }
 
-  .exhibit { grid-area: 1 / 1 / span 2; position: sticky; top: .5rem }
+  /*
+   * How much the court says mustn't move the garden. So the page always has a scroll bar, and is long
+   * enough for the garden to have stuck before its end. The garden sticks by its foot, which keeps the
+   * end of the page from pushing it up in a window that's too low for it.
+   */
+  .exhibit { grid-area: 1 / 1 / span 2; align-self: end; position: sticky; bottom: .75rem; min-height: calc(100dvh - 1.25rem) }
 }
