@@ -1,9 +1,7 @@
 import test_tabs { BrowserTab, css, open_tab, wait }
-import ./player { first_answer, spare, spared, trample, trampled, witness }
+import ./player { entry, first_answer, spare, spared, trample, trampled, witness }
 
 with test_tabs
-
-fn entry(title: Str) -> Text { css(".cases a", showing: title) }
 
 test "the casebook stamps each verdict, and stars those reached without a hint" {
   tab = open_tab("/")

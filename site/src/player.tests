@@ -1,7 +1,13 @@
 // What the page tests share: ways to play, and to read the garden back.
-import test_tabs { BrowserTab, css }
+import test_tabs { BrowserTab, css, open_tab }
 
 pub const first_answer = "C1 C2 D2 C3 D3 C4"
+
+pub fn open_at(id: Str, width: Int, height: Int) -> BrowserTab {
+  tab = open_tab("/?case={id}")
+  tab.resize(width, height)
+  tab
+}
 
 // The button for a plot such as "C2".
 pub fn plot(name: Str) -> Text { css(".plots [aria-label^='{name}']") }
@@ -17,6 +23,9 @@ pub fn spare(tab: BrowserTab, names: Str) {
 // These two read the drawing, and not the buttons that lie over it.
 pub fn trampled(tab: BrowserTab) -> Text { tab.texts(css(".bed-trampled")).join(" ") }
 pub fn spared(tab: BrowserTab) -> Text { tab.texts(css(".bed-spared")).join(" ") }
+
+// An entry in the list of cases.
+pub fn entry(title: Str) -> Text { css(".cases a", showing: title) }
 
 pub fn witness(name: Str) -> Text { css(".board .witness[aria-label^='{name} ']") }
 

@@ -1,6 +1,6 @@
 // A mouse or a finger that goes to a place in the window, whatever the page puts there. The
 // library's steps follow their target if it moves, which a hand doesn't.
-import test_tabs { BoundingBox, BrowserTab, css }
+import test_tabs { BoundingBox, BrowserTab, css, wait }
 
 pub data Place { x: F64, y: F64 }
 
@@ -11,24 +11,37 @@ pub fn middle(box: BoundingBox) -> Place {
 pub type Pointer = mouse | finger
 
 pub fn Pointer.down(self, tab: BrowserTab, at: Place) {
-  (x, y) = on_page(tab, at)
-  if self == :finger { return tab.finger_down(css("html"), x, y) }
-  tab.point_at(css("html"), x, y)
+  (surface, x, y) = on_surface(tab, at)
+  if self == :finger { return tab.finger_down(surface, x, y) }
+  tab.point_at(surface, x, y)
   tab.pointer_down()
 }
 
 pub fn Pointer.move(self, tab: BrowserTab, to: Place) {
-  (x, y) = on_page(tab, to)
-  if self == :finger { tab.finger_move(css("html"), x, y) } else { tab.point_at(css("html"), x, y) }
+  (surface, x, y) = on_surface(tab, to)
+  if self == :finger { tab.finger_move(surface, x, y) } else { tab.point_at(surface, x, y) }
 }
 
 pub fn Pointer.up(self, tab: BrowserTab) {
   if self == :finger { tab.finger_up() } else { tab.pointer_up() }
 }
 
-fn on_page(tab: BrowserTab, place: Place) -> (F64, F64) {
-  page = tab.bounding_box(css("html"))
-  (place.x - page.x, place.y - page.y)
+pub fn Pointer.press(self, tab: BrowserTab, at: Place) {
+  @down(tab, at)
+  @up(tab)
+}
+
+pub fn Pointer.double_press(self, tab: BrowserTab, at: Place) {
+  @press(tab, at)
+  wait(150ms)
+  @press(tab, at)
+}
+
+// A step needs an element to measure from, and can't use one that's behind a dialog.
+fn on_surface(tab: BrowserTab, place: Place) -> (Text, F64, F64) {
+  surface = css(if tab.count(css("dialog")) > 0 { "dialog" } else { "html" })
+  box = tab.bounding_box(surface)
+  (surface, place.x - box.x, place.y - box.y)
 }
 
 pub fn scroll(tab: BrowserTab, pixels: F64) { tab.scroll_by(css("main"), 0.0, pixels) }

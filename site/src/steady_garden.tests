@@ -1,15 +1,9 @@
 // Shading changes what the court says, and so the page's length, but never moves the garden.
-import test_tabs { BrowserTab, css, open_tab }
-import ./player { plot, trample, trampled }
+import test_tabs { css }
+import ./player { open_at, plot, trample, trampled }
 import ./pointer { Place, Pointer, middle, scroll }
 
 with test_tabs
-
-fn open_at(id: Str, width: Int, height: Int) -> BrowserTab {
-  tab = open_tab("/?case={id}")
-  tab.resize(width, height)
-  tab
-}
 
 test "a stroke that dismisses a hint stays on its row, at the bottom of a wide page" {
   set_time_limit(120s)
