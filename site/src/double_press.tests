@@ -1,6 +1,8 @@
-import test_tabs { css, wait }
-import ./player { cross_examination, entry, first_answer, notes, open_at, plot, trample, trampled }
-import ./pointer { Pointer, middle, scroll }
+import test_tabs { BrowserTab, css, wait }
+import ./player {
+  cross_examination, entry, first_answer, notes, open_at, plot, trample, trampled, witness,
+}
+import ./pointer { Place, Pointer, middle, scroll }
 
 with test_tabs
 
@@ -49,4 +51,79 @@ test "a double tap on Next case leaves that case unbegun" {
   expect tab.address() == "/?case=2" and notes(tab) == ""
   tab.click("Cases")
   expect tab.texts(entry("Coleslaw")) == ["A Matter of Coleslaw No. 2"]
+}
+
+// A hand wanders a little between the halves of a double press.
+fn press_twice(tab: BrowserTab, pointer: Pointer, at: Place) {
+  pointer.press(tab, at)
+  wait(300ms)
+  pointer.press(tab, Place { x: at.x + 10.0, y: at.y + 6.0 })
+}
+
+test "wherever a button is on a phone's screen, a double press does just what one press does" {
+  set_time_limit(240s)
+  (pointer, button, before) = each(
+    (Pointer.mouse, "Suppose reliable", "Bess"),
+    (Pointer.finger, "Suppose mistaken", "Bess"),
+    (Pointer.mouse, "Show me", "Ask for a hint"),
+    (Pointer.finger, "Show me", "Ask for a hint"),
+  )
+
+  tab = open_at("12", 390, 750)
+  for height in [30.0, 120.0, 210.0, 300.0, 390.0] {
+    var screens = List<Text>()
+    for is_double in [false, true] {
+      tab.visit("/?case=12")
+      tab.press_in(if before == "Bess" { witness("Bess") } else { before }, "enter")
+      scroll(tab, middle(tab.bounding_box(button)).y - height)
+      at = middle(tab.bounding_box(button))
+      if is_double { press_twice(tab, pointer, at) } else { pointer.press(tab, at) }
+      screens.push(tab.screen())
+      tab.press_in("Start over", "enter")
+    }
+
+    expect screens[1] == screens[0]
+  }
+}
+
+// The list closes at a press on a case or outside it, and stays at a press on its own words.
+test "a double press that closes the list of cases touches no plot or witness that was behind it" {
+  set_time_limit(240s)
+  (pointer, width, height) = each((Pointer.mouse, 1920, 950), (Pointer.finger, 390, 750))
+  tab = open_at("12", width, height)
+  var closings = 0
+  for nth, box in tab.bounding_boxes(css(".board button")) {
+    if nth % 4 != 0 { continue }
+    tab.visit("/?case=12")
+    tab.press_in("Cases", "enter")
+    press_twice(tab, pointer, middle(box))
+    if tab.count(css("dialog")) > 0 { continue }
+    closings += 1
+    wait(1s)
+    expect notes(tab) == "" and tab.count(css(".called")) == 0
+  }
+
+  expect closings >= 10
+}
+
+test "quick presses all count if they begin on a plot or a witness, or stay on one button" {
+  set_time_limit(120s)
+  pointer = each(Pointer.mouse, Pointer.finger)
+  tab = open_at("12", 390, 750)
+  for target in [witness("Bess"), witness("Bess"), witness("Bess"), plot("C1"), plot("C1")] {
+    pointer.press(tab, middle(tab.bounding_box(target)))
+  }
+
+  expect notes(tab) == "Bess mistaken"
+
+  // These two presses are a few pixels apart, on either side of the line between two plots.
+  box = tab.bounding_box(plot("D3"))
+  press_twice(tab, pointer, Place { x: box.x - 5.0, y: middle(box).y })
+  expect trampled(tab) == "C3 D3"
+  pointer.double_press(tab, middle(tab.bounding_box("Undo")))
+  expect notes(tab) == "Bess mistaken"
+
+  // Nor does a button hold up a press somewhere else.
+  for target in ["Spared", plot("G7")] { pointer.press(tab, middle(tab.bounding_box(target))) }
+  expect notes(tab) == "G7 spared, Bess mistaken"
 }
