@@ -4,6 +4,7 @@ import worker
 import widgets/tooltips
 import ./art/animals { Pig }
 import ./cases/docket { Brief, Docket }
+import ./double_press { DoublePressGuard }
 import ./masthead { Masthead }
 import ./play/hearing { Hearing }
 import ./play/saves
@@ -26,6 +27,7 @@ view Page() {
     <Recess>"The clerk can’t find that case. " <a href="?case=1">"Go to the first one."</a></Recess>
   }
   <tooltips.Tooltips/>
+  <DoublePressGuard/>
 }
 
 view Sitting(docket: Docket) {
