@@ -2,14 +2,16 @@
 import test_tabs { BoundingBox, BrowserTab, css, wait }
 import ./cases/docket { Docket }
 import ./player { open_at }
+import ./pointer { middle }
+import ./rules/evidence { Evidence }
 import ./rules/witness { Witness }
 import ./words/village { first_name }
 
 with test_tabs
 
-fn witnesses_in(id: Str) -> List<Witness> {
+fn evidence_in(id: Str) -> Evidence {
   docket = Docket.from_id(id) else panic("{id} names no case")
-  docket.brief().case.evidence.witnesses()
+  docket.brief().case.evidence
 }
 
 // Each witness's arrow or lantern, in the order of the witnesses.
@@ -25,7 +27,7 @@ test "neighbors who look across each other both have whole arrows" {
 
   tab = open_at(id, 1280, 800)
   wait(1s)
-  names = witnesses_in(id).map(it => {
+  names = evidence_in(id).witnesses().map(it => {
     if it.gaze is :along(heading) { "{first_name(it)}{heading.arrow}" } else { "" }
   })
 
@@ -33,5 +35,36 @@ test "neighbors who look across each other both have whole arrows" {
     tab.resize(width, height)
     arrows = pairs.words().list().map(it => signs(tab)[names.find(it) else panic("no {it}")])
     for pair in arrows.chunks(2) { expect not pair[0].overlaps(pair[1]) }
+  }
+}
+
+// Lengths here are in plots, from the top left corner of the beds.
+test "in any garden, each sign is clear of the rest, by its own witness, and on their line" {
+  set_time_limit(240s)
+  (prefix, cases) = each(("", 12), ("petty-", 20), ("quarter-", 6))
+  tab = open_at("1", 360, 740)
+  for number in 1..=cases {
+    tab.visit("/?case={prefix}{number}")
+    wait(20ms)
+    evidence = evidence_in("{prefix}{number}")
+    beds = tab.bounding_box(css(".plots"))
+    plot_width = beds.width / F64(evidence.garden.size)
+    others = tab.bounding_boxes(css(".gaze, .gate, .board .placard"))
+    witnesses = evidence.witnesses()
+    for nth, sign in signs(tab) {
+      expect others.count(it => it.overlaps(sign)) == 1
+
+      Witness { post, gaze, .. } = witnesses[nth]
+      across = (middle(sign).x - beds.x) / plot_width - (F64(post.column) + 0.5)
+      down = (middle(sign).y - beds.y) / plot_width - (F64(post.row) + 0.5)
+      expect across.abs() < 0.5 and down.abs() < 0.5
+
+      :along(heading) = gaze else continue
+      ahead = across * F64(heading.across) + down * F64(heading.down)
+      aside = across * F64(heading.down) - down * F64(heading.across)
+      expect ahead > 0.0 and aside.abs() < 0.1
+      turn = tab.attribute(css(".drawing > :nth-child({nth + 1} of .gaze) > path"), "transform")
+      expect (turn else "").contains("rotate({Int(heading) * 45})")
+    }
   }
 }
