@@ -31,7 +31,7 @@ test "a hint's tags leave the top row's signs clear, and the bottom row's are wh
 
 test "in every garden and on any screen, each tag is whole, and covers no evidence or other tag" {
   set_time_limit(120s)
-  ids = List.filled_by(chapters.size, at => "{at + 1}") + ["high-1"]
+  ids = List.filled_by(chapters.size, at => "{at + 1}") + ["high-1", "petty-3", "petty-4"]
   tab = open_tab("/?case={ids[each(0..ids.size)]}")
   wait(1s)
   tab.press("h")

@@ -16,6 +16,7 @@ pub view Board(edit trial: Trial, edit attention: Attention, brush: Shade) {
   evidence = @trial.case.evidence
   notes = @trial.notes()
   garden = evidence.garden
+  witnesses = evidence.witnesses()
   width = board_width(garden)
 
   <div id="board" class="board">
@@ -32,10 +33,12 @@ pub view Board(edit trial: Trial, edit attention: Attention, brush: Shade) {
       <g transform={move_to(post_center(garden, garden.shed))}>
         <GoatShed mood={goat_mood(@trial)}/>
       </g>
-      for witness in evidence.witnesses() { <GazeSign garden={garden} witness={witness}/> }
+      for witness in witnesses {
+        <GazeSign garden={garden} witness={witness} witnesses={witnesses}/>
+      }
     </svg>
     <PlotButtons trial={edit @trial} brush={brush} pointed={edit @attention.plot}/>
-    for witness in evidence.witnesses() {
+    for witness in witnesses {
       at = post_center(garden, witness.post)
       <div
         class="post"

@@ -4,8 +4,7 @@ import ../rules/plots { Spot }
 import ../rules/witness { Witness }
 import ../words/village { family_of }
 import ./layout {
-  Point, beds_width, board_width, center_of, move_to, on_fence, path_width, plot_center,
-  post_center,
+  arrow_center, beds_width, board_width, move_to, on_fence, path_width, plot_center, post_center,
 }
 
 pub view Grounds(garden: Garden) {
@@ -61,9 +60,7 @@ view GatePath(garden: Garden, home: Spot) {
 }
 
 // An arrow or a lantern on the fence shows how a witness is looking.
-pub view GazeSign(garden: Garden, witness: Witness) {
-  from = center_of(witness.post)
-
+pub view GazeSign(garden: Garden, witness: Witness, witnesses: [Witness]) {
   <g
     class="gaze family-{family_of(witness).name}"
     stroke="#33241f"
@@ -72,9 +69,10 @@ pub view GazeSign(garden: Garden, witness: Witness) {
   >
     match witness.gaze {
       :along(heading) => {
-        at = Point { x: from.x + heading.across * 40, y: from.y + heading.down * 40 }
+        is_crossed = witnesses.any(it => look_across_each_other(witness, it))
+        at = arrow_center(garden, witness.post, heading, is_crossed)
         <path
-          transform="{move_to(at)} rotate({Int(heading) * 45})"
+          transform="{move_to(at)} rotate({Int(heading) * 45}){if is_crossed { " scale(.85)" } else { "" }}"
           d="M0-23L15-3H6V17H-6V-3H-15Z"
           fill="var(--family)"
         />
@@ -89,4 +87,12 @@ pub view GazeSign(garden: Garden, witness: Witness) {
       }
     }
   </g>
+}
+
+// Their lines of sight meet at the fence, half a step from each post.
+fn look_across_each_other(one: Witness, other: Witness) -> Bool {
+  (:along(here), :along(there)) = (one.gaze, other.gaze) else return false
+  one.post != other.post
+    and 2 * one.post.column + here.across == 2 * other.post.column + there.across
+    and 2 * one.post.row + here.down == 2 * other.post.row + there.down
 }
