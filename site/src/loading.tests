@@ -1,5 +1,5 @@
 // A fresh case takes a while to make, and the player may be busy with something else by then.
-import test_tabs { css, wait }
+import test_tabs { BoundingBox, BrowserTab, css, open_tab, wait }
 import ./player { entry, open_at }
 import ./pointer { Pointer, middle }
 
@@ -20,4 +20,56 @@ test "Cases stays where it's been scrolled to, when a case finishes loading behi
   expect tab.is_focused(entry("Petty Sessions"))
   Pointer.finger.press(tab, middle(place))
   expect tab.address().starts_with("/?case=petty-")
+}
+
+// All that a player has put in place: the focus, and how far each thing on show has been scrolled.
+fn surroundings(tab: BrowserTab) -> (Text, List<BoundingBox>) {
+  has_dialog = tab.count(css("dialog")) > 0
+  (tab.name_of(css(":focus")), if has_dialog { tab.bounding_boxes(css("dialog li")) } else { [] })
+}
+
+test "wherever the focus and the scrolling have been put, they stay there when a case is ready" {
+  set_time_limit(120s)
+  (button, keys) = each(
+    ("Cases", ""),
+    ("How to play", ""),
+    ("Cases", "enter" + " tab".repeat(9)),
+    ("How to play", "enter"),
+  )
+
+  tab = open_at("petty-1", 390, 750)
+  tab.focus(button)
+  for key in keys.words() { tab.press(key) }
+  if keys != "" { tab.scroll_by(css("dialog"), 0.0, 200.0) }
+  before = surroundings(tab)
+  expect tab.count(css(".recess"), showing: recess) == 1
+
+  wait(1s)
+  expect tab.count(css(".board")) == 1 and tab.count(css(":focus")) == 1
+  expect surroundings(tab) == before
+
+  // Closing a dialog gives the focus back, and the case's shortcuts work from there.
+  tab.press("escape")
+  expect tab.is_focused(button)
+  tab.press("h")
+  expect tab.count(css(".advice")) == 1
+}
+
+test "a dialog stays as it is when Back changes the case behind it" {
+  tab = open_at("1", 390, 750)
+  tab.click("Cases")
+  tab.click(entry("Coleslaw"))
+  tab.press_in(each("Cases", "How to play"), "enter")
+  tab.scroll_by(css("dialog"), 0.0, 200.0)
+  before = surroundings(tab)
+  tab.back()
+  expect tab.address() == "/?case=1" and surroundings(tab) == before
+}
+
+test "a shortcut does nothing to a case that's still loading" {
+  tab = open_tab("/?case=petty-1")
+  tab.press("h")
+  expect tab.is_visible(recess)
+  wait(1s)
+  expect tab.count(css(".board")) == 1 and tab.count(css(".advice")) == 0
 }
