@@ -1,13 +1,18 @@
 import router
 import site
 import worker
+import widgets/shortcuts
 import widgets/tooltips
 import ./art/animals { Pig }
 import ./cases/docket { Brief, Docket }
+import ./court/motions { consult_clerk }
 import ./double_press { DoublePressGuard }
-import ./masthead { Masthead }
-import ./play/hearing { Hearing }
+import ./masthead { Dialogs, Masthead }
+import ./play/commands { commands }
+import ./play/hearing { Hearing, saved_trial }
 import ./play/saves
+import ./play/trial { Trial }
+import ./rules/plots { Shade }
 
 const config = site.Config { base: "./" }
 
@@ -24,33 +29,63 @@ view Page() {
   if @docket is some(docket) {
     <Sitting key={docket.id()} docket={docket}/>
   } else {
+    <Masthead/>
     <Recess>"The clerk can’t find that case. " <a href="?case=1">"Go to the first one."</a></Recess>
   }
+  <Dialogs current={@docket}/>
   <tooltips.Tooltips/>
   <DoublePressGuard/>
 }
 
+// A case that's ready to play.
+data Session { brief: Brief, trial: Trial, brush: Shade = :trampled }
+
+fn Session.new(docket: Docket, take brief: Brief) -> Session {
+  Session { trial: saved_trial(docket, brief), brief }
+}
+
+// The bar is drawn here, and not by each screen, so that it keeps the focus when the case is ready.
 view Sitting(docket: Docket) {
-  var brief: Brief? = if docket is :chapter(_) { docket.brief() } else { none }
+  var session: Session? = if docket is :chapter(_) { Session(docket, docket.brief()) } else { none }
+  var listener = shortcuts.Listener()
 
   // A new case is made in a worker, or here if the browser can't start one.
   task prepare {
-    if @brief is not none { return }
+    if @session is not none { return }
     wanted = docket
     made = await worker.run(() => wanted.brief())
-    @brief = made else wanted.brief()
+    @session = Session(wanted, made else wanted.brief())
   }
 
-  if @brief is some(brief) {
-    <title>"{docket.title()} · The Pig’s Day in Court"</title>
-    <Hearing docket={docket} brief={brief}/>
-  } else {
-    <Recess>"Rounding up the witnesses…"</Recess>
+  fn press_key(event: KeyEvent) {
+    edit ready = @session else return
+    action = @listener.press(event, commands) else return
+    if event.repeat and action is not :undo | :redo { return }
+    match action {
+      :swap_brush => ready.brush = ready.brush.opposite()
+      :hint => consult_clerk(edit ready.trial)
+      :undo => ready.trial.undo()
+      :redo => ready.trial.redo()
+    }
   }
+
+  <div on.keydown={press_key(event)}>
+    <Masthead/>
+    if @session is some(session) {
+      <title>"{docket.title()} · The Pig’s Day in Court"</title>
+      <Hearing
+        docket={docket}
+        brief={session.brief}
+        trial={edit session.trial}
+        brush={edit session.brush}
+      />
+    } else {
+      <Recess>"Rounding up the witnesses…"</Recess>
+    }
+  </div>
 }
 
 view Recess(children: view()) {
-  <Masthead current={@docket}/>
   <main class="recess">
     <svg viewBox="-46 -44 92 80" aria-hidden="true"><Pig mood={:worried}/></svg>
     <p role="status">children()</p>

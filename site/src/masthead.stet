@@ -1,16 +1,15 @@
-// The bar along the top, and the dialogs that it opens. Each screen draws it, so that a case's
-// shortcuts still work while the focus is on the bar.
+// The bar along the top, and the dialogs that it opens. Each case draws the bar, so that its
+// shortcuts still work while the focus is there.
 import icons { Icon }
 import ./art/animals { Pig }
 import ./cases/docket { Docket }
 import ./dialogs/case_list { CaseList }
 import ./dialogs/help { Help }
 
-// These are outside the view, so that a dialog stays open when a case finishes loading behind it.
 var shows_cases = false
 var shows_help = false
 
-pub view Masthead(current: Docket?) {
+pub view Masthead() {
   <header class="masthead">
     <svg viewBox="-46 -44 92 80" aria-hidden="true"><Pig mood={:calm}/></svg>
     <b>"The Pig’s Day in Court"</b>
@@ -22,6 +21,10 @@ pub view Masthead(current: Docket?) {
       <span class="wide-only">"How to play"</span>
     </button>
   </header>
+}
+
+// The page draws these once, so that they keep their scrolling and focus whatever goes on behind.
+pub view Dialogs(current: Docket?) {
   if @shows_cases {
     <CaseList current={current} on.close={@shows_cases = false}/>
   }

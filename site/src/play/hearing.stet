@@ -1,25 +1,19 @@
 // The screen on which one case is played.
-import widgets/shortcuts
 import ../board/board { Board }
 import ../court/bench { Bench, Outcry }
 import ../court/cross_examination { CrossExamination }
-import ../court/motions { Motions, consult_clerk }
+import ../court/motions { Motions }
 import ../court/roll { Roll }
 import ../court/stand { Stand }
 import ../cases/docket { Brief, Docket }
-import ../masthead { Masthead }
 import ../rules/plots { Shade }
 import ./attention { Attention }
-import ./commands { commands }
 import ./saves
 import ./toolbar { Toolbar }
 import ./trial { Trial }
 
-pub view Hearing(docket: Docket, brief: Brief) {
-  var trial = saved_trial(docket, brief)
+pub view Hearing(docket: Docket, brief: Brief, edit trial: Trial, edit brush: Shade) {
   var attention = Attention {}
-  var brush = Shade.trampled
-  var listener = shortcuts.Listener()
   var is_newcomer = saves.archive.files.all(it => it.win is none)
 
   live progress = @trial.progress()
@@ -40,41 +34,27 @@ pub view Hearing(docket: Docket, brief: Brief) {
     if saved_trial(docket, brief).progress() != @progress { @trial.catch_up(saved) }
   }
 
-  fn press_key(event: KeyEvent) {
-    action = @listener.press(event, commands) else return
-    if event.repeat and action is not :undo | :redo { return }
-    match action {
-      :swap_brush => @brush = @brush.opposite()
-      :hint => consult_clerk(edit @trial)
-      :undo => @trial.undo()
-      :redo => @trial.redo()
-    }
-  }
-
-  <div on.keydown={press_key(event)}>
-    <Masthead current={docket}/>
-    <main class="hearing">
-      <hgroup>
-        <h1>{docket.title()}</h1>
-        <p>{brief.charge}</p>
-        if @is_newcomer { <Primer/> }
-      </hgroup>
-      <div class="exhibit">
-        <Outcry trial={@trial}/>
-        <Board trial={edit @trial} attention={edit @attention} brush={@brush}/>
-        <Toolbar trial={edit @trial} brush={edit @brush}/>
-      </div>
-      <div class="proceedings">
-        <Motions trial={edit @trial} next={docket.next()}/>
-        if not @trial.is_over() {
-          <CrossExamination called={@attention.called} trial={edit @trial}/>
-        }
-        <Bench trial={edit @trial} lesson={brief.lesson} epilogue={brief.epilogue}/>
-        <Stand witness={@attention.called} trial={edit @trial}/>
-        <Roll trial={edit @trial} attention={edit @attention}/>
-      </div>
-    </main>
-  </div>
+  <main class="hearing">
+    <hgroup>
+      <h1>{docket.title()}</h1>
+      <p>{brief.charge}</p>
+      if @is_newcomer { <Primer/> }
+    </hgroup>
+    <div class="exhibit">
+      <Outcry trial={@trial}/>
+      <Board trial={edit @trial} attention={edit @attention} brush={@brush}/>
+      <Toolbar trial={edit @trial} brush={edit @brush}/>
+    </div>
+    <div class="proceedings">
+      <Motions trial={edit @trial} next={docket.next()}/>
+      if not @trial.is_over() {
+        <CrossExamination called={@attention.called} trial={edit @trial}/>
+      }
+      <Bench trial={edit @trial} lesson={brief.lesson} epilogue={brief.epilogue}/>
+      <Stand witness={@attention.called} trial={edit @trial}/>
+      <Roll trial={edit @trial} attention={edit @attention}/>
+    </div>
+  </main>
 }
 
 view Primer() {
@@ -85,6 +65,6 @@ view Primer() {
   </p>
 }
 
-fn saved_trial(docket: Docket, brief: Brief) -> Trial {
+pub fn saved_trial(docket: Docket, brief: Brief) -> Trial {
   Trial.resume(brief.case, saves.progress_on(docket))
 }
