@@ -29,7 +29,7 @@ header button { box-shadow: inset 0 0 0 1px var(--rule) }
 }
 
 /* On a phone, what the court says has to stay close to the garden. */
-@media (max-width: 859px) {
+@media (width < calc(344px + 32.25em)) {
   .picture:not(:has(.stamp)) { display: none }
   .outcry { display: block }
 }

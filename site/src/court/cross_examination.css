@@ -19,10 +19,16 @@ p { margin: 0; font-size: .85rem; line-height: 1.25 }
 .finding { min-height: 2lh }
 .finding b { color: var(--alarm) }
 
-.choices { display: grid; grid-auto-flow: column; grid-auto-columns: 1fr; gap: .4rem }
+.choices { display: flex; flex-wrap: wrap; gap: .4rem }
+.choices > * { flex: 1 }
 .choices > :not(.primary) { box-shadow: inset 0 0 0 1px var(--rule) }
 
 /* On a phone it comes straight after the garden and its brushes. */
-@media (max-width: 859px) {
+@media (width < calc(344px + 32.25em)) {
   .cross-examination { order: -1 }
+}
+
+/* With large text there, the Suppose buttons take a row each. */
+@media (width < 20em) {
+  .cross-examination { min-height: 8.4rem }
 }

@@ -24,10 +24,19 @@ p { margin: 0 }
 .pencil[aria-pressed=true] { background: #fdfcf7; color: #3d4450; border: 1px dashed }
 
 /* Where the stand is narrow, the longest tally takes another line. */
-@media (max-width: 1100px) {
+@media (max-width: 68.75em) {
   .stand { min-height: 9.5rem }
 }
 
-@media (max-width: 420px) {
+@media (max-width: 26.25em) {
   .stand { grid-template-columns: 2.5rem 1fr; padding-inline: .5rem }
+}
+
+/* With large text on a phone, the testimony takes more lines, and then so do the buttons. */
+@media (width < 20em) {
+  .stand { min-height: 12rem }
+}
+
+@media (width < 16em) {
+  .stand { min-height: 14.5rem }
 }

@@ -1,4 +1,4 @@
-.cases { display: grid; grid-template-columns: repeat(auto-fill, minmax(13.5rem, 1fr)); gap: .5rem; padding: 0; list-style: none }
+.cases { display: grid; grid-template-columns: repeat(auto-fill, minmax(min(13.5rem, 100%), 1fr)); gap: .5rem; padding: 0; list-style: none }
 li { display: grid; margin: 0 }
 h3 { font-size: 1.25rem }
 

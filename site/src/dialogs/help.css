@@ -8,6 +8,6 @@ b { display: block; font: 700 1.1rem/1.25 var(--font-heading) }
 .pencil-help { padding-top: 1rem }
 :is(.controls, .pencil-help) p { margin-top: .4rem; font-size: .88rem }
 
-@media (min-width: 700px) {
+@media (min-width: 43.75em) {
   .controls { grid-template-columns: 1fr 15rem }
 }

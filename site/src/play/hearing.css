@@ -1,4 +1,4 @@
-.hearing { display: grid; grid-template-columns: minmax(0, 1fr); gap: .7rem 1.75rem; max-width: 40rem; margin: 0 auto; padding: 0 .5rem 1rem }
+.hearing { display: grid; grid-template-columns: minmax(0, 1fr); gap: .7rem 1.75rem; max-width: 640px; margin: 0 auto; padding: 0 .5rem 1rem }
 
 .exhibit { position: relative }
 .proceedings { display: grid; align-content: start; gap: .5rem }
@@ -9,14 +9,18 @@ hgroup p { margin: .15rem 0 0; font: italic 1.02rem/1.3 var(--font-heading) }
 hgroup .primer { margin-top: .5rem; font: .92rem/1.35 var(--font-sans); color: var(--foreground) }
 
 /* With a screenful below it, the garden isn't pulled down when the court has less to say. */
-@media (max-width: 859px) {
+@media (width < calc(344px + 32.25em)) {
   .proceedings { min-height: calc(100vh - 4rem) }
 }
 
-/* On a wide screen the garden is as large as the window's height allows, with the court beside it. */
-@media (min-width: 860px) {
+/*
+ * On a wide screen the garden is as large as the window's height allows, with the court beside it.
+ * A screen is wide if it has 344px for the garden, which doesn't grow with the text, and 32.25em for
+ * the court and the gaps, which do. The other sheets repeat this sum.
+ */
+@media (width >= calc(344px + 32.25em)) {
   .hearing {
-    grid-template: auto 1fr / minmax(0, max(26rem, 100dvh - 8.25rem)) minmax(22rem, 28rem);
+    grid-template: auto 1fr / minmax(0, max(416px, 100dvh - 8.25rem)) minmax(22rem, 28rem);
     justify-content: center;
     align-items: start;
     max-width: none;

@@ -4,6 +4,10 @@
 .segmented button { min-height: 2.3rem; color: var(--foreground) }
 .segmented svg { width: 1.5rem; height: 1.5rem }
 
-@media (hover: none), (max-width: 1040px), (max-height: 680px) {
+@media (hover: none), (max-width: 65em), (max-height: 42.5em) {
   small { display: none }
+}
+
+@media (width < 20em) {
+  .segmented button { padding-inline: .4em }
 }
