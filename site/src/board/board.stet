@@ -10,7 +10,7 @@ import ./highlights { Highlight }
 import ./hoofprints { Hoofprints }
 import ./layout { board_width, move_to, path_width, percent, post_center }
 import ./plot_buttons { PlotButtons }
-import ./scenery { GazeSign, Grounds }
+import ./scenery { GazeSign, Grounds, look_across_each_other }
 
 pub view Board(edit trial: Trial, edit attention: Attention, brush: Shade) {
   evidence = @trial.case.evidence
@@ -34,7 +34,8 @@ pub view Board(edit trial: Trial, edit attention: Attention, brush: Shade) {
         <GoatShed mood={goat_mood(@trial)}/>
       </g>
       for witness in witnesses {
-        <GazeSign garden={garden} witness={witness} witnesses={witnesses}/>
+        is_crossed = witnesses.any(it => look_across_each_other(witness, it))
+        <GazeSign garden={garden} witness={witness} is_crossed={is_crossed}/>
       }
     </svg>
     <PlotButtons trial={edit @trial} brush={brush} pointed={edit @attention.plot}/>

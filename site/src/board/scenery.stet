@@ -60,7 +60,7 @@ view GatePath(garden: Garden, home: Spot) {
 }
 
 // An arrow or a lantern on the fence shows how a witness is looking.
-pub view GazeSign(garden: Garden, witness: Witness, witnesses: [Witness]) {
+pub view GazeSign(garden: Garden, witness: Witness, is_crossed: Bool) {
   <g
     class="gaze family-{family_of(witness).name}"
     stroke="#33241f"
@@ -69,7 +69,6 @@ pub view GazeSign(garden: Garden, witness: Witness, witnesses: [Witness]) {
   >
     match witness.gaze {
       :along(heading) => {
-        is_crossed = witnesses.any(it => look_across_each_other(witness, it))
         at = arrow_center(garden, witness.post, heading, is_crossed)
         <path
           transform="{move_to(at)} rotate({Int(heading) * 45}){if is_crossed { " scale(.85)" } else { "" }}"
@@ -90,7 +89,7 @@ pub view GazeSign(garden: Garden, witness: Witness, witnesses: [Witness]) {
 }
 
 // Their lines of sight meet at the fence, half a step from each post.
-fn look_across_each_other(one: Witness, other: Witness) -> Bool {
+pub fn look_across_each_other(one: Witness, other: Witness) -> Bool {
   (:along(here), :along(there)) = (one.gaze, other.gaze) else return false
   one.post != other.post
     and 2 * one.post.column + here.across == 2 * other.post.column + there.across
