@@ -58,3 +58,13 @@ test "an address that names no case offers a way on" {
   tab.click("Go to the first one.")
   expect tab.texts(css("h1")) == ["1. The Vicar’s Savoys"]
 }
+
+test "an address with leading zeros is the same case, with the same save" {
+  tab = open_tab("/?case=7")
+  trample(tab, "C3")
+  tab.visit("/?case=007")
+  expect tab.texts(css("h1")) == ["7. Four Large Families"] and trampled(tab) == "C3"
+  trample(tab, "D3")
+  tab.visit("/?case=7")
+  expect trampled(tab) == "C3 D3"
+}

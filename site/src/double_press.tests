@@ -127,3 +127,23 @@ test "quick presses all count if they begin on a plot or a witness, or stay on o
   for target in ["Spared", plot("G7")] { pointer.press(tab, middle(tab.bounding_box(target))) }
   expect notes(tab) == "G7 spared, Bess mistaken"
 }
+
+test "a press on Redo is ignored if it's just after one on Undo, and close by" {
+  tab = open_at("1", 1280, 800)
+  trample(tab, "A1 B1 C1")
+  (undo, redo) = (tab.bounding_box("Undo"), tab.bounding_box("Redo"))
+  on_redo = Place { x: redo.x + 5.0, y: middle(redo).y }
+  Pointer.mouse.press(tab, Place { x: undo.x + undo.width - 5.0, y: middle(undo).y })
+  wait(150ms)
+  Pointer.mouse.press(tab, on_redo)
+  expect trampled(tab) == "A1 B1"
+  wait(1s)
+  Pointer.mouse.press(tab, on_redo)
+  expect trampled(tab) == "A1 B1 C1"
+}
+
+test "two quick presses on Ask for a hint follow the hint" {
+  tab = open_at("1", 1280, 800)
+  Pointer.mouse.double_press(tab, middle(tab.bounding_box("Ask for a hint")))
+  expect notes(tab) == "Clara mistaken"
+}

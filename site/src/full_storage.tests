@@ -172,3 +172,32 @@ test "a Keep that wasn't saved gives way to another tab's pencil on the same cas
   tab.reload()
   expect notes(tab) == ""
 }
+
+test "a dismissed notice stays away through further shading, and comes back with the verdict" {
+  tab = open_tab("/")
+  tab.set_storage_full(true)
+  trample(tab, "C1")
+  expect tab.is_visible(notice)
+  tab.click("Dismiss")
+  for name in "C2 D2 C3 D3 C4".words() {
+    trample(tab, name)
+    expect not tab.is_visible(notice)
+  }
+
+  tab.click("Rest your case")
+  expect tab.is_visible(notice) and tab.count(css(".verdict")) == 1
+}
+
+test "a reload loses what wasn't saved, even a hint" {
+  tab = open_tab("/")
+  trample(tab, "C1")
+  tab.set_storage_full(true)
+  tab.click("Ask for a hint")
+  trample(tab, "C2")
+  tab.set_storage_full(false)
+  tab.reload()
+  expect trampled(tab) == "C1"
+  trample(tab, "C2 D2 C3 D3 C4")
+  tab.click("Rest your case")
+  expect stamps(tab) == ["not guilty ★"]
+}

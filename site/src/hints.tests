@@ -1,4 +1,4 @@
-import test_tabs { BrowserTab, css, open_tab }
+import test_tabs { BrowserTab, css, open_tab, wait }
 import ./player { first_answer, highlighted, trample, trampled, witness }
 
 with test_tabs
@@ -64,4 +64,14 @@ test "holding H down shows one hint, and doesn't give the case away" {
   for _ in 0..30 { tab.key_repeat("h") }
   tab.key_up("h")
   expect trampled(tab) == "" and tab.count(css(".advice")) == 1
+}
+
+test "where a right move leaves no short argument, the clerk gives a plot with no reason" {
+  set_time_limit(120s)
+  tab = open_tab("/?case=assizes-29")
+  wait(1s)
+  trample(tab, "A2")
+  for _ in 0..3 { _ = follow_hint(tab) }
+  expect follow_hint(tab) == "Between ourselves, I went and looked. C1 is trampled."
+  expect trampled(tab) == "B1 C1 A2 B2"
 }

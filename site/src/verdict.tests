@@ -1,5 +1,5 @@
 import test_tabs { css, open_tab }
-import ./player { first_answer, spared, trample, trampled, witness }
+import ./player { first_answer, notes, spared, trample, trampled, witness }
 
 with test_tabs
 
@@ -109,4 +109,23 @@ test "however the case is rested, the ruling stays, and Tab goes to the motion b
   expect tab.texts(css(".speech h2")) == [ruling]
   tab.press("tab")
   expect tab.is_focused(next)
+}
+
+test "undoing Start over on a closed case brings back its notes, and it has to be rested again" {
+  tab = open_tab("/")
+  trample(tab, first_answer)
+  tab.click("Rest your case")
+  tab.click("Start over")
+  tab.click("Undo")
+  expect trampled(tab) == first_answer and spared(tab) == "A1 B1 D1 A2 B2 A3 A4 B4 D4"
+  expect notes(tab).ends_with(
+    "Ada mistaken, Alf reliable, Bess mistaken, Bert reliable, Clara mistaken, Cyril reliable"
+  )
+
+  expect tab.count(css(".verdict")) == 0
+  tab.click("Cases")
+  expect tab.texts(css(".cases .stamp")).map(it => it.lower_ascii()) == ["not guilty ★"]
+  tab.press("escape")
+  tab.click("Rest your case")
+  expect tab.texts(css(".verdict")) == ["Not guilty! The trail leads to the goat shed."]
 }
