@@ -9,7 +9,7 @@ import ./court/motions { consult_clerk }
 import ./double_press { DoublePressGuard }
 import ./masthead { Dialogs, Masthead }
 import ./play/commands { commands }
-import ./play/hearing { Hearing, saved_trial }
+import ./play/hearing { Hearing }
 import ./play/saves
 import ./play/trial { Trial }
 import ./rules/plots { Shade }
@@ -41,7 +41,7 @@ view Page() {
 data Session { brief: Brief, trial: Trial, brush: Shade = :trampled }
 
 fn Session.new(docket: Docket, take brief: Brief) -> Session {
-  Session { trial: saved_trial(docket, brief), brief }
+  Session { trial: saves.saved_trial(docket, brief), brief }
 }
 
 // The bar is drawn here, and not by each screen, so that it keeps the focus when the case is ready.

@@ -15,24 +15,8 @@ import ./trial { Trial }
 pub view Hearing(docket: Docket, brief: Brief, edit trial: Trial, edit brush: Shade) {
   var attention = Attention {}
   var is_newcomer = saves.archive.files.all(it => it.win is none)
-
-  live progress = @trial.progress()
-
-  task save_progress {
-    restart on @progress
-
-    if @progress == saved_trial(docket, brief).progress() { return }
-    seen = saves.progress_on(docket) else Trial(brief.case).progress()
-    saves.save(docket, seen, @progress)
-  }
-
-  task follow_other_tabs {
-    restart on saves.outside_changes
-
-    // If the file has gone, this tab has the only copy of the work.
-    saved = saves.progress_on(docket) else return
-    if saved_trial(docket, brief).progress() != @progress { @trial.catch_up(saved) }
-  }
+  live autosave =
+    saves.autosave(docket, brief, @trial.progress(), on.outside_work: @trial.catch_up(value))
 
   <main class="hearing">
     <hgroup>
@@ -63,8 +47,4 @@ view Primer() {
     <b>"one in every household is off by exactly one."</b>
     " Shade the single patch of damage. It reaches either the pig’s sty or the goat’s shed, and that’s the verdict."
   </p>
-}
-
-pub fn saved_trial(docket: Docket, brief: Brief) -> Trial {
-  Trial.resume(brief.case, saves.progress_on(docket))
 }
