@@ -1,6 +1,8 @@
 // Cross-examining a witness in pencil.
 import test_tabs { BrowserTab, css, open_tab }
-import ./player { cross_examination, first_answer, notes, plot, spare, suppose, trample, witness }
+import ../helpers/player {
+  cross_examination, first_answer, notes, plot, spare, suppose, trample, witness,
+}
 
 with test_tabs
 

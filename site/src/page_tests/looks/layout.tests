@@ -1,5 +1,5 @@
 import test_tabs { css, open_tab }
-import ./player { first_answer, plot, trample, witness }
+import ../helpers/player { first_answer, plot, trample, witness }
 
 with test_tabs
 

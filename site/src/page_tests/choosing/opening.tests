@@ -1,5 +1,5 @@
 import test_tabs { css, open_tab, wait }
-import ./player { first_answer, trample, trampled }
+import ../helpers/player { first_answer, trample, trampled }
 
 with test_tabs
 

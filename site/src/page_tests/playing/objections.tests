@@ -1,5 +1,5 @@
 import test_tabs { BrowserTab, css, open_tab }
-import ./player { highlighted, spare, trample, witness }
+import ../helpers/player { highlighted, spare, trample, witness }
 
 with test_tabs
 

@@ -1,8 +1,8 @@
 // A case that has had a hint never earns a star at its first win.
 import json
 import test_tabs { BrowserTab, css, open_tab, wait }
-import ./play/archive { Archive, Win }
-import ./player { first_answer, plot, trample, trampled }
+import ../../play/archive { Archive, Win }
+import ../helpers/player { first_answer, plot, trample, trampled }
 
 with test_tabs
 

@@ -1,7 +1,7 @@
 // A fresh case takes a while to make, and the player may be busy with something else by then.
 import test_tabs { BoundingBox, BrowserTab, css, open_tab, wait }
-import ./player { entry, open_at }
-import ./pointer { Pointer, middle }
+import ../helpers/player { entry, open_at }
+import ../helpers/pointer { Pointer, middle }
 
 with test_tabs
 

@@ -1,5 +1,5 @@
 import test_tabs { css, open_tab }
-import ./player { first_answer, notes, spared, trample, trampled, witness }
+import ../helpers/player { first_answer, notes, spared, trample, trampled, witness }
 
 with test_tabs
 

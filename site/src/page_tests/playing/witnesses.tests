@@ -1,5 +1,5 @@
 import test_tabs { css, open_tab }
-import ./player { highlighted, plot, spare, trample, witness }
+import ../helpers/player { highlighted, plot, spare, trample, witness }
 
 with test_tabs
 

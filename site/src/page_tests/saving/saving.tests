@@ -1,5 +1,5 @@
 import test_tabs { BrowserTab, css, open_tab, wait }
-import ./player {
+import ../helpers/player {
   cross_examination, first_answer, notes, plot, spare, spared, suppose, trample, trampled, witness,
 }
 

@@ -1,11 +1,11 @@
 // The arrows on the fence are the evidence, so each has to be seen whole.
 import test_tabs { BoundingBox, BrowserTab, css, wait }
-import ./cases/docket { Docket }
-import ./player { open_at }
-import ./pointer { middle }
-import ./rules/evidence { Evidence }
-import ./rules/witness { Witness }
-import ./words/village { first_name }
+import ../../cases/docket { Docket }
+import ../helpers/player { open_at }
+import ../helpers/pointer { middle }
+import ../../rules/evidence { Evidence }
+import ../../rules/witness { Witness }
+import ../../words/village { first_name }
 
 with test_tabs
 

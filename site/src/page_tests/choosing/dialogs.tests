@@ -1,5 +1,5 @@
 import test_tabs { BrowserTab, css, open_tab, wait }
-import ./player { entry, first_answer, spare, spared, trample, trampled, witness }
+import ../helpers/player { entry, first_answer, spare, spared, trample, trampled, witness }
 
 with test_tabs
 

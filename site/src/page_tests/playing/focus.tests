@@ -1,6 +1,6 @@
 // Cross-examining by keyboard, and what becomes of the focus when a button goes.
 import test_tabs { BrowserTab, css, open_tab }
-import ./player { cross_examination, notes, plot, suppose, trample, witness }
+import ../helpers/player { cross_examination, notes, plot, suppose, trample, witness }
 
 with test_tabs
 

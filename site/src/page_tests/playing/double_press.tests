@@ -1,8 +1,8 @@
 import test_tabs { BrowserTab, css, wait }
-import ./player {
+import ../helpers/player {
   cross_examination, entry, first_answer, notes, open_at, plot, trample, trampled, witness,
 }
-import ./pointer { Place, Pointer, middle, scroll }
+import ../helpers/pointer { Place, Pointer, middle, scroll }
 
 with test_tabs
 

@@ -1,6 +1,6 @@
 // What becomes of work whose save has failed.
 import test_tabs { BrowserTab, css, open_tab }
-import ./player { first_answer, notes, plot, suppose, trample, trampled }
+import ../helpers/player { first_answer, notes, plot, suppose, trample, trampled }
 
 with test_tabs
 

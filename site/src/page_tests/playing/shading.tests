@@ -1,8 +1,8 @@
 import random
 import test_tabs { css, open_tab }
-import ./play/commands { commands }
-import ./player { plot, spare, spared, trample, trampled }
-import ./rules/plots { all_plots, plot_name }
+import ../../play/commands { commands }
+import ../helpers/player { plot, spare, spared, trample, trampled }
+import ../../rules/plots { all_plots, plot_name }
 
 with test_tabs
 

@@ -2,8 +2,8 @@
 import clock { FakeClock }
 import json
 import test_tabs { BrowserTab, css, open_tab, wait }
-import ./play/archive { Archive, CaseFile }
-import ./player { first_answer, notes, plot, trample, trampled }
+import ../../play/archive { Archive, CaseFile }
+import ../helpers/player { first_answer, notes, plot, trample, trampled }
 
 with test_tabs
 

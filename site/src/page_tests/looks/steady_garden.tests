@@ -1,7 +1,7 @@
 // Shading changes what the court says, and so the page's length, but never moves the garden.
 import test_tabs { css }
-import ./player { open_at, plot, trample, trampled }
-import ./pointer { Place, Pointer, middle, scroll }
+import ../helpers/player { open_at, plot, trample, trampled }
+import ../helpers/pointer { Place, Pointer, middle, scroll }
 
 with test_tabs
 

@@ -1,6 +1,6 @@
 // The name tags on the witnesses around the garden.
 import test_tabs { BoundingBox, css, open_tab, wait }
-import ./cases/casebook { chapters }
+import ../../cases/casebook { chapters }
 
 with test_tabs
 

@@ -1,5 +1,5 @@
 import test_tabs { BrowserTab, css, open_tab, wait }
-import ./player { first_answer, highlighted, trample, trampled, witness }
+import ../helpers/player { first_answer, highlighted, trample, trampled, witness }
 
 with test_tabs
 

@@ -1,7 +1,7 @@
 // What the court says has to be seen on a phone, where it's below the garden.
 import test_tabs { BoundingBox, BrowserTab, css, open_tab, wait }
-import ./player { notes, plot, spare, trample, witness }
-import ./pointer { scroll }
+import ../helpers/player { notes, plot, spare, trample, witness }
+import ../helpers/pointer { scroll }
 
 with test_tabs
 
