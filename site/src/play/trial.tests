@@ -1,11 +1,9 @@
 import json
+import ../cases/answers { first_answer }
 import ../cases/docket { Docket }
 import ../rules/plots { all_plots, plot_count, plot_name }
 import ../words/village { first_name }
 import ./archive { Archive, CaseFile, Win, read_archive }
-
-// The first case has a tree on B3, and the goat did it.
-const answer = "C1 C2 D2 C3 D3 C4"
 
 fn first_case() -> Case { Docket.chapter(1).brief().case }
 
@@ -17,9 +15,10 @@ fn trampled(trial: Trial) -> Text {
 
 test "an edited save can't shade a tree or a plot outside the fence, or choose its verdict" {
   case = first_case()
-  notes = Notes.blank(case.evidence.garden).after(:shade(plots_named("{answer} B3 G7"), :trampled))
+  notes =
+    Notes.blank(case.evidence.garden).after(:shade(plots_named("{first_answer} B3 G7"), :trampled))
   trial = Trial.resume(case, Progress { notes, has_had_hint: false, verdict: :guilty })
-  expect trampled(trial) == answer and trial.verdict() == :not_guilty
+  expect trampled(trial) == first_answer and trial.verdict() == :not_guilty
 }
 
 test "a stroke passes over a tree, and stops at the fence" {
@@ -72,7 +71,7 @@ fn make_play(edit trial: Trial, play: Play) {
     :rest => trial.rest()
     :reload => trial = Trial.resume(trial.case, trial.progress())
     :draw_the_answer => for plot in 0..plot_count {
-      if (trial.notes().shading[plot] == :trampled) != plots_named(answer).has(plot) {
+      if (trial.notes().shading[plot] == :trampled) != plots_named(first_answer).has(plot) {
         trial.begin_stroke(plot, :trampled)
       }
     }

@@ -1,5 +1,6 @@
 import test_tabs { BrowserTab, css, open_tab, wait }
-import ../helpers/player { entry, first_answer, spare, spared, trample, trampled, witness }
+import ../../cases/answers { answer_to, first_answer }
+import ../helpers/player { entry, follow_hint, spare, spared, trample, trampled, witness }
 
 with test_tabs
 
@@ -9,7 +10,7 @@ test "the casebook stamps each verdict, and stars those reached without a hint" 
   tab.click("Rest your case")
   tab.click("Next case")
   tab.click("Ask for a hint")
-  trample(tab, "C1 C2 D2 B3 C3 D3 C4")
+  trample(tab, answer_to("2"))
   tab.click("Rest your case")
   tab.click("Next case")
   trample(tab, "A1")
@@ -43,8 +44,7 @@ test "choosing from the list opens a case, and Back returns to the last" {
 test "a fresh case that's left unfinished can be found again" {
   tab = open_tab("/?case=petty-9")
   wait(1s)
-  tab.click("Ask for a hint")
-  tab.click("Follow the hint")
+  follow_hint(tab)
   tab.visit("/?case=2")
   tab.click("Ask for a hint")
   tab.click("Cases")

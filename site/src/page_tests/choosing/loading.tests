@@ -1,7 +1,8 @@
 // A fresh case takes a while to make, and the player may be busy with something else by then.
 import test_tabs { BoundingBox, BrowserTab, css, open_tab, wait }
-import ../helpers/player { entry, open_at }
+import ../helpers/player { entry }
 import ../helpers/pointer { Pointer, middle }
+import ../helpers/screens { large_phone }
 
 with test_tabs
 
@@ -9,7 +10,7 @@ const recess = "Rounding up the witnesses…"
 
 test "Cases stays where it's been scrolled to, when a case finishes loading behind it" {
   set_time_limit(120s)
-  tab = open_at("high-1", 390, 750)
+  tab = large_phone.start_loading("high-1")
   tab.click("Cases")
   tab.focus(entry("Petty Sessions"))
   place = tab.bounding_box(entry("Petty Sessions"))
@@ -37,7 +38,7 @@ test "wherever the focus and the scrolling have been put, they stay there when a
     ("How to play", "enter"),
   )
 
-  tab = open_at("petty-1", 390, 750)
+  tab = large_phone.start_loading("petty-1")
   tab.focus(button)
   for key in keys.words() { tab.press(key) }
   if keys != "" { tab.scroll_by(css("dialog"), 0.0, 200.0) }
@@ -56,7 +57,7 @@ test "wherever the focus and the scrolling have been put, they stay there when a
 }
 
 test "a dialog stays as it is when Back changes the case behind it" {
-  tab = open_at("1", 390, 750)
+  tab = large_phone.open("1")
   tab.click("Cases")
   tab.click(entry("Coleslaw"))
   tab.press_in(each("Cases", "How to play"), "enter")

@@ -1,5 +1,6 @@
 import test_tabs { css, open_tab, wait }
-import ../helpers/player { first_answer, trample, trampled }
+import ../../cases/answers { answer_to, first_answer }
+import ../helpers/player { follow_hint, trample, trampled }
 
 with test_tabs
 
@@ -16,7 +17,7 @@ test "a verdict leads to the next case, which starts afresh and convicts the pig
   tab.click("Next case")
   expect tab.texts(css("h1")) == ["2. A Matter of Coleslaw"] and trampled(tab) == ""
 
-  trample(tab, "C1 C2 D2 B3 C3 D3 C4")
+  trample(tab, answer_to("2"))
   tab.double_click("Rest your case")
   expect tab.texts(css(".verdict")) == ["Guilty! The trail leads to the sty."]
 }
@@ -30,9 +31,7 @@ test "a new case is made from its address, and can be played to a verdict" {
 
   var cross_examinations = 0
   while tab.count(css(".bed-undecided")) > 0 {
-    tab.click("Ask for a hint")
-    if tab.has_text(css(".advice"), "Suppose that") { cross_examinations += 1 }
-    tab.click("Follow the hint")
+    if follow_hint(tab).contains("Suppose that") { cross_examinations += 1 }
   }
 
   tab.click("Rest your case")
@@ -41,14 +40,10 @@ test "a new case is made from its address, and can be played to a verdict" {
 
 test "a shared link opens the same garden in the page as it always has" {
   set_time_limit(120s)
-  (id, answer, verdict) = each(
-    ("2027-01-08", "C1 C2 A3 B3 C3 E3 A4 C4 E4 F4 C5 D5 E5 D6 E6 F6", "Not guilty"),
-    ("high-1", "D1 G1 C2 D2 E2 F2 G2 D3 E3 F3 D4 F4 E5 F5 G5 F6 G6 E7 F7 G7", "Guilty"),
-  )
-
+  (id, verdict) = each(("2027-01-08", "Not guilty"), ("high-1", "Guilty"))
   tab = open_tab("/?case={id}")
   wait(1s)
-  trample(tab, answer)
+  trample(tab, answer_to(id))
   tab.click("Rest your case")
   expect tab.texts(css(".verdict")).map(it => Text(it.cut('!').0)) == [verdict]
 }

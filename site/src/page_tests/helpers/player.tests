@@ -1,23 +1,48 @@
-// What the page tests share: ways to play, and to read the garden back.
-import test_tabs { BrowserTab, css, open_tab }
-
-pub const first_answer = "C1 C2 D2 C3 D3 C4"
-
-pub fn open_at(id: Str, width: Int, height: Int) -> BrowserTab {
-  tab = open_tab("/?case={id}")
-  tab.resize(width, height)
-  tab
-}
+// Ways to play a case, and to read the garden back.
+import test_tabs { BrowserTab, css, wait }
+import ../../cases/answers { answer_to }
 
 // The button for a plot such as "C2".
 pub fn plot(name: Str) -> Text { css(".plots [aria-label^='{name}']") }
+
+// This loads the page again, and waits until the case is ready to play.
+pub fn open_case(tab: BrowserTab, id: Str) {
+  tab.visit("/?case={id}")
+  wait(1s)
+}
 
 pub fn trample(tab: BrowserTab, names: Str) {
   for name in names.words() { tab.click(plot(name)) }
 }
 
+// As with a click, this rubs out a plot that's trampled already.
+pub fn trample_by_key(tab: BrowserTab, names: Str) {
+  for name in names.words() { tab.press_in(plot(name), "t") }
+}
+
 pub fn spare(tab: BrowserTab, names: Str) {
   for name in names.words() { tab.right_click(plot(name)) }
+}
+
+// Asks for a hint, follows it, and gives its words.
+pub fn follow_hint(tab: BrowserTab) -> ignorable Text {
+  tab.click("Ask for a hint")
+  advice = tab.texts(css(".advice")).join("")
+  tab.click("Follow the hint")
+  advice
+}
+
+// Tramples these plots, and rests the case, which has to bring a verdict.
+pub fn rest_on(tab: BrowserTab, plots: Str) {
+  trample_by_key(tab, plots)
+  tab.click("Rest your case")
+  expect tab.count(css(".verdict")) == 1
+}
+
+pub fn win(tab: BrowserTab, id: Str, with_hint: Bool = false) {
+  open_case(tab, id)
+  if with_hint { tab.click("Ask for a hint") }
+  rest_on(tab, answer_to(id))
 }
 
 // These two read the drawing, and not the buttons that lie over it.

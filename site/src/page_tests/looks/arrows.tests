@@ -1,11 +1,11 @@
 // The arrows on the fence are the evidence, so each has to be seen whole.
 import test_tabs { BoundingBox, BrowserTab, css, wait }
 import ../../cases/docket { Docket }
-import ../helpers/player { open_at }
-import ../helpers/pointer { middle }
 import ../../rules/evidence { Evidence }
 import ../../rules/witness { Witness }
 import ../../words/village { first_name }
+import ../helpers/pointer { middle }
+import ../helpers/screens { desktop, small_phone }
 
 with test_tabs
 
@@ -25,8 +25,7 @@ test "neighbors who look across each other both have whole arrows" {
     ("2027-01-08", "Dot↘ Clara↙"),
   )
 
-  tab = open_at(id, 1280, 800)
-  wait(1s)
+  tab = desktop.open(id)
   names = evidence_in(id).witnesses().map(it => {
     if it.gaze is :along(heading) { "{first_name(it)}{heading.arrow}" } else { "" }
   })
@@ -42,7 +41,7 @@ test "neighbors who look across each other both have whole arrows" {
 test "in any garden, each sign is clear of the rest, by its own witness, and on their line" {
   set_time_limit(240s)
   (prefix, cases) = each(("", 12), ("petty-", 20), ("quarter-", 6))
-  tab = open_at("1", 360, 740)
+  tab = small_phone.open("1")
   for number in 1..=cases {
     tab.visit("/?case={prefix}{number}")
     wait(20ms)

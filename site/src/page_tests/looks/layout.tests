@@ -1,5 +1,6 @@
 import test_tabs { css, open_tab }
-import ../helpers/player { first_answer, plot, trample, witness }
+import ../../cases/answers { first_answer }
+import ../helpers/player { plot, trample, witness }
 
 with test_tabs
 

@@ -1,30 +1,15 @@
 // What the court says has to be seen on a phone, where it's below the garden.
-import test_tabs { BoundingBox, BrowserTab, css, open_tab, wait }
+import test_tabs { BrowserTab, css }
 import ../helpers/player { notes, plot, spare, trample, witness }
 import ../helpers/pointer { scroll }
+import ../helpers/screens { Screen, large_phone, small_phone }
 
 with test_tabs
 
-data Phone { width: Int, height: Int }
-
-const large = Phone { width: 390, height: 750 }
-const small = Phone { width: 360, height: 740 }
-
-fn Phone.open(self, id: Str) -> BrowserTab {
-  tab = open_tab("/?case={id}")
-  tab.resize(@width, @height)
-  wait(1s)
-  tab
-}
-
-fn Phone.shows(self, box: BoundingBox) -> Bool {
-  box.y >= 0.0 and box.y + box.height <= F64(@height)
-}
-
 test "asking for a hint brings its words on screen" {
   (phone, id, first_line, last_line) = each(
-    (large, "1", "Clara Cobb says 5, but can see only 4 plots.", "So Clara is mistaken."),
-    (small, "12", "Suppose that Bess Bramble is reliable.", "So Bess is mistaken."),
+    (large_phone, "1", "Clara Cobb says 5, but can see only 4 plots.", "So Clara is mistaken."),
+    (small_phone, "12", "Suppose that Bess Bramble is reliable.", "So Bess is mistaken."),
   )
 
   tab = phone.open(id)
@@ -35,12 +20,12 @@ test "asking for a hint brings its words on screen" {
 }
 
 test "an objection is read beside the garden, which stays where it is and can all be pressed" {
-  tab = large.open("11")
+  tab = large_phone.open("11")
   trample(tab, "B1")
   before = tab.bounding_box(plot("B2"))
   trample(tab, "B2")
   words = css("p", showing: "Clara Cobb would be off by more than one.")
-  expect tab.bounding_boxes(words).any(it => large.shows(it))
+  expect tab.bounding_boxes(words).any(it => large_phone.shows(it))
 
   // Pointing at a plot fails if something covers it.
   for label in tab.texts(css(".bed")) { tab.point_at(plot(label), 15.0, 15.0) }
@@ -50,7 +35,7 @@ test "an objection is read beside the garden, which stays where it is and can al
 // The last of these phones is on its side, where a cross-examination doesn't fit.
 test "however a hint is asked for, it shows from its first line, as far as it fits" {
   set_time_limit(120s)
-  phone = each(large, small, Phone { width: 480, height: 220 })
+  phone = each(large_phone, small_phone, Screen { width: 480, height: 220 })
   tab = phone.open(each("1", "12"))
   for scrolled in [-2000.0, 2000.0] {
     for is_by_key in [true, false] {
@@ -68,7 +53,7 @@ test "however a hint is asked for, it shows from its first line, as far as it fi
 // These cases have the smallest garden, the largest, and the tallest heading.
 test "wherever the garden is scrolled to, the first objection shows, and doesn't move or cover it" {
   set_time_limit(120s)
-  phone = each(large, small)
+  phone = each(large_phone, small_phone)
   tab = phone.open(each("1", "12", "quarter-999999"))
   tab.press_in(css(".plots [aria-label*='by the sty']"), "t")
   tab.focus(css(".plots [aria-label*='by the shed']"))
@@ -88,7 +73,7 @@ test "wherever the garden is scrolled to, the first objection shows, and doesn't
 
 // A page that gets shorter pulls everything down, if it was scrolled near to its end.
 test "the garden stays put when shading it dismisses a long hint, however little of it shows" {
-  tab = each(large, small).open("12")
+  tab = each(large_phone, small_phone).open("12")
   tab.press_in(plot("B7"), "h")
   at_first = tab.bounding_box(css(".board"))
   scroll(tab, at_first.y + at_first.height - each(5.0, 100.0))
@@ -97,13 +82,13 @@ test "the garden stays put when shading it dismisses a long hint, however little
   expect tab.count(css(".advice")) == 0 and tab.bounding_box(css(".board")) == garden
 }
 
-fn Phone.shows_garden_with(self, tab: BrowserTab, target: Str) -> Bool {
+fn Screen.shows_garden_with(self, tab: BrowserTab, target: Str) -> Bool {
   @shows(tab.bounding_box(css(".board"))) and @shows(tab.bounding_box(target))
 }
 
 test "a witness is cross-examined with the whole garden on screen, and shading doesn't move it" {
   set_time_limit(120s)
-  phone = each(large, small)
+  phone = each(large_phone, small_phone)
   tab = phone.open("12")
   tab.tap(witness("Bess"))
   expect phone.shows_garden_with(tab, css(".cross-examination"))
@@ -124,7 +109,7 @@ test "a witness is cross-examined with the whole garden on screen, and shading d
 // The first of these has the tallest heading, and the second the longest name.
 test "from anywhere on the page, supposing brings the garden and all its endings on screen" {
   set_time_limit(120s)
-  phone = each(large, small)
+  phone = each(large_phone, small_phone)
   (id, name) = each(("quarter-999999", "Ada"), ("12", "Fern"))
   tab = phone.open(id)
   for place in [".board", ".roll"] {
@@ -138,7 +123,7 @@ test "from anywhere on the page, supposing brings the garden and all its endings
 }
 
 test "Show me brings the garden on screen, with the supposition and the start of the hint" {
-  phone = each(large, small)
+  phone = each(large_phone, small_phone)
   tab = phone.open("12")
   tab.click("Ask for a hint")
   expect phone.shows(tab.bounding_box("Show me"))
@@ -150,7 +135,7 @@ test "Show me brings the garden on screen, with the supposition and the start of
 // A Foxglove's name makes the longest reason.
 test "nothing below the garden moves as witnesses are called and marked, or as a rule breaks" {
   set_time_limit(120s)
-  tab = each(large, small).open("12")
+  tab = each(large_phone, small_phone).open("12")
   height = tab.bounding_box(css(".cross-examination")).height
   for _ in 0..3 {
     tab.click(witness("Fern"))

@@ -1,14 +1,15 @@
 // Shading changes what the court says, and so the page's length, but never moves the garden.
 import test_tabs { css }
-import ../helpers/player { open_at, plot, trample, trampled }
+import ../helpers/player { plot, trample, trampled }
 import ../helpers/pointer { Place, Pointer, middle, scroll }
+import ../helpers/screens { Screen }
 
 with test_tabs
 
 test "a stroke that dismisses a hint stays on its row, at the bottom of a wide page" {
   set_time_limit(120s)
   (pointer, width) = each((Pointer.mouse, 1920), (Pointer.finger, 1366))
-  tab = open_at("12", width, 950)
+  tab = Screen { width, height: 950 }.open("12")
   tab.click("Ask for a hint")
   scroll(tab, 2000.0)
   garden = tab.bounding_box(css(".board"))
@@ -23,7 +24,7 @@ test "a stroke that dismisses a hint stays on its row, at the bottom of a wide p
 }
 
 test "rubbing out a plot withdraws an objection, and leaves the garden where it was" {
-  tab = open_at("12", 1920, 950)
+  tab = Screen { width: 1920, height: 950 }.open("12")
   trample(tab, "A6 A7 B6 B7 G6 G7")
   scroll(tab, 2000.0)
   garden = tab.bounding_box(css(".board"))
@@ -45,7 +46,7 @@ test "in any window, scrolled anywhere, the garden stays put as the court says m
     ("12", 750, 340),
   )
 
-  tab = open_at(id, width, height)
+  tab = Screen { width, height }.open(id)
   (sty, shed) = (css(".plots [aria-label*='the sty']"), css(".plots [aria-label*='the shed']"))
   for scrolled in [30.0, 200.0, 3000.0] {
     tab.press("h")

@@ -1,6 +1,7 @@
 // The name tags on the witnesses around the garden.
 import test_tabs { BoundingBox, css, open_tab, wait }
 import ../../cases/casebook { chapters }
+import ../helpers/screens { small_phone }
 
 with test_tabs
 
@@ -12,8 +13,7 @@ fn is_within(inner: BoundingBox, outer: BoundingBox) -> Bool {
 }
 
 test "a hint's tags leave the top row's signs clear, and the bottom row's are whole" {
-  tab = open_tab("/?case=12")
-  tab.resize(360, 740)
+  tab = small_phone.open("12")
   tab.click("Ask for a hint")
   tags = tab.bounding_boxes(css(".board .name"))
 

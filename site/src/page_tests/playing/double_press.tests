@@ -1,14 +1,14 @@
 import test_tabs { BrowserTab, css, wait }
-import ../helpers/player {
-  cross_examination, entry, first_answer, notes, open_at, plot, trample, trampled, witness,
-}
+import ../../cases/answers { first_answer }
+import ../helpers/player { cross_examination, entry, notes, plot, trample, trampled, witness }
 import ../helpers/pointer { Place, Pointer, middle, scroll }
+import ../helpers/screens { Screen, desktop, large_phone }
 
 with test_tabs
 
 test "a double click on a case opens it as it was, and quick clicks on its plots then all count" {
   set_time_limit(120s)
-  tab = open_at("7", 1280, 800)
+  tab = desktop.open("7")
   trample(tab, "C3 D3")
   tab.visit("/?case=1")
   tab.click("Cases")
@@ -28,7 +28,7 @@ test "a double click on a case opens it as it was, and quick clicks on its plots
 }
 
 test "a double tap on Suppose shades nothing, though it brings the garden under the finger" {
-  tab = open_at("1", 390, 750)
+  tab = large_phone.open("1")
   scroll(tab, 2000.0)
   tab.tap(css(".roll [aria-label^='Bess']"))
   wait(1s)
@@ -42,7 +42,7 @@ test "a double tap on Suppose shades nothing, though it brings the garden under 
 }
 
 test "a double tap on Next case leaves that case unbegun" {
-  tab = open_at("1", 390, 750)
+  tab = large_phone.open("1")
   trample(tab, first_answer)
   tab.click("Rest your case")
   scroll(tab, middle(tab.bounding_box("Next case")).y - 300.0)
@@ -69,7 +69,7 @@ test "wherever a button is on a phone's screen, a double press does just what on
     (Pointer.finger, "Show me", "Ask for a hint"),
   )
 
-  tab = open_at("12", 390, 750)
+  tab = large_phone.open("12")
   for height in [30.0, 120.0, 210.0, 300.0, 390.0] {
     var screens = List<Text>()
     for is_double in [false, true] {
@@ -90,7 +90,7 @@ test "wherever a button is on a phone's screen, a double press does just what on
 test "a double press that closes the list of cases touches no plot or witness that was behind it" {
   set_time_limit(240s)
   (pointer, width, height) = each((Pointer.mouse, 1920, 950), (Pointer.finger, 390, 750))
-  tab = open_at("12", width, height)
+  tab = Screen { width, height }.open("12")
   var closings = 0
   for nth, box in tab.bounding_boxes(css(".board button")) {
     if nth % 4 != 0 { continue }
@@ -109,7 +109,7 @@ test "a double press that closes the list of cases touches no plot or witness th
 test "quick presses all count if they begin on a plot or a witness, or stay on one button" {
   set_time_limit(120s)
   pointer = each(Pointer.mouse, Pointer.finger)
-  tab = open_at("12", 390, 750)
+  tab = large_phone.open("12")
   for target in [witness("Bess"), witness("Bess"), witness("Bess"), plot("C1"), plot("C1")] {
     pointer.press(tab, middle(tab.bounding_box(target)))
   }
@@ -129,7 +129,7 @@ test "quick presses all count if they begin on a plot or a witness, or stay on o
 }
 
 test "a press on Redo is ignored if it's just after one on Undo, and close by" {
-  tab = open_at("1", 1280, 800)
+  tab = desktop.open("1")
   trample(tab, "A1 B1 C1")
   (undo, redo) = (tab.bounding_box("Undo"), tab.bounding_box("Redo"))
   on_redo = Place { x: redo.x + 5.0, y: middle(redo).y }
@@ -143,7 +143,7 @@ test "a press on Redo is ignored if it's just after one on Undo, and close by" {
 }
 
 test "two quick presses on Ask for a hint follow the hint" {
-  tab = open_at("1", 1280, 800)
+  tab = desktop.open("1")
   Pointer.mouse.double_press(tab, middle(tab.bounding_box("Ask for a hint")))
   expect notes(tab) == "Clara mistaken"
 }

@@ -1,14 +1,8 @@
-import test_tabs { BrowserTab, css, open_tab, wait }
-import ../helpers/player { first_answer, highlighted, trample, trampled, witness }
+import test_tabs { css, open_tab, wait }
+import ../../cases/answers { first_answer }
+import ../helpers/player { follow_hint, highlighted, trample, trampled, witness }
 
 with test_tabs
-
-fn follow_hint(tab: BrowserTab) -> Text {
-  tab.click("Ask for a hint")
-  advice = tab.texts(css(".advice")).join("")
-  tab.click("Follow the hint")
-  advice
-}
 
 test "the clerk explains each step, and the steps solve the case" {
   tab = open_tab("/")
@@ -18,7 +12,7 @@ test "the clerk explains each step, and the steps solve the case" {
     == "Clara Cobb’s 5 is off by one, and only 4 is possible. That takes every plot left in view. So C4, C3, C2 and C1 are trampled."
   expect follow_hint(tab)
     == "Bess Bramble says 0, but the view already has 1 trampled. So Bess is mistaken."
-  while tab.count(css(".bed-undecided")) > 0 { _ = follow_hint(tab) }
+  while tab.count(css(".bed-undecided")) > 0 { follow_hint(tab) }
   expect trampled(tab) == first_answer
 
   tab.click("Ask for a hint")
@@ -48,7 +42,7 @@ test "a hint changes nothing by itself, and goes once it's out of date" {
 
 test "a cross-examination is set out step by step" {
   tab = open_tab("/?case=12")
-  for _ in 0..2 { _ = follow_hint(tab) }
+  for _ in 0..2 { follow_hint(tab) }
   tab.click("Ask for a hint")
   expect tab.texts(css(".advice p, .advice li")) == [
     "Suppose that Fern Foxglove is mistaken.",
@@ -71,7 +65,7 @@ test "where a right move leaves no short argument, the clerk gives a plot with n
   tab = open_tab("/?case=assizes-29")
   wait(1s)
   trample(tab, "A2")
-  for _ in 0..3 { _ = follow_hint(tab) }
+  for _ in 0..3 { follow_hint(tab) }
   expect follow_hint(tab) == "Between ourselves, I went and looked. C1 is trampled."
   expect trampled(tab) == "B1 C1 A2 B2"
 }

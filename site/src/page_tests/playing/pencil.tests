@@ -1,8 +1,7 @@
 // Cross-examining a witness in pencil.
 import test_tabs { BrowserTab, css, open_tab }
-import ../helpers/player {
-  cross_examination, first_answer, notes, plot, spare, suppose, trample, witness,
-}
+import ../../cases/answers { first_answer }
+import ../helpers/player { cross_examination, notes, plot, spare, suppose, trample, witness }
 
 with test_tabs
 

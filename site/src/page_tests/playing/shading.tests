@@ -1,8 +1,8 @@
 import random
 import test_tabs { css, open_tab }
 import ../../play/commands { commands }
-import ../helpers/player { plot, spare, spared, trample, trampled }
 import ../../rules/plots { all_plots, plot_name }
+import ../helpers/player { plot, spare, spared, trample, trample_by_key, trampled }
 
 with test_tabs
 
@@ -164,7 +164,7 @@ test "a key that's held down does just what one press does, apart from undo and 
 
 test "undo and redo go on for as long as they're held" {
   tab = open_tab("/")
-  for name in ["A1", "B1", "C1"] { tab.press_in(plot(name), "t") }
+  trample_by_key(tab, "A1 B1 C1")
   tab.key_down("ctrl")
   tab.key_down("z")
   for _ in 0..2 { tab.key_repeat("z") }

@@ -1,5 +1,7 @@
 import test_tabs { css, open_tab }
-import ../helpers/player { first_answer, notes, spared, trample, trampled, witness }
+import ../../cases/answers { first_answer }
+import ../helpers/player { notes, spared, trample, trampled, witness }
+import ../helpers/screens { large_phone }
 
 with test_tabs
 
@@ -75,8 +77,7 @@ test "a closed case can't be changed until it's started over" {
 }
 
 test "Enter twice leaves the verdict showing, and then Tab and Enter open the next case" {
-  tab = open_tab("/")
-  tab.resize(390, 750)
+  tab = large_phone.open("1")
   trample(tab, first_answer)
   tab.press_in("Rest your case", "enter")
   tab.press("enter")

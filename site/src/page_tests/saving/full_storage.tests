@@ -1,6 +1,7 @@
 // What becomes of work whose save has failed.
 import test_tabs { BrowserTab, css, open_tab }
-import ../helpers/player { first_answer, notes, plot, suppose, trample, trampled }
+import ../../cases/answers { first_answer }
+import ../helpers/player { notes, suppose, trample, trample_by_key, trampled }
 
 with test_tabs
 
@@ -26,10 +27,6 @@ fn work_in_other(tab: BrowserTab, other: BrowserTab, is_heard: Bool, work: fn())
   tab.store(:local, key, other.stored(:local, key), is_heard: is_heard)
 }
 
-fn shade(tab: BrowserTab, names: Str) {
-  for name in names.words() { tab.press_in(plot(name), "t") }
-}
-
 // This doesn't load the page again, so the tab keeps what it hasn't saved.
 fn choose_case(tab: BrowserTab, title: Str) {
   tab.click("Cases")
@@ -48,10 +45,10 @@ test "in any order of failed saves and another tab's, both cases end up with all
     turn = each("fails", "saves", "heard", "unheard")
     tab.set_storage_full(turn == "fails")
     if turn is "fails" | "saves" {
-      shade(tab, name)
+      trample_by_key(tab, name)
       here.push(name)
     } else {
-      work_in_other(tab, other, turn == "heard", () => shade(other, name))
+      work_in_other(tab, other, turn == "heard", () => trample_by_key(other, name))
       there.push(name)
     }
 
@@ -59,7 +56,7 @@ test "in any order of failed saves and another tab's, both cases end up with all
   }
 
   tab.set_storage_full(false)
-  shade(tab, "D1")
+  trample_by_key(tab, "D1")
   tab.reload()
   expect trampled(tab) == (here + ["D1"]).join(" ")
   tab.visit("/?case=2")
@@ -69,15 +66,15 @@ test "in any order of failed saves and another tab's, both cases end up with all
 test "a win that wasn't saved goes in with the next change, though that's to another case" {
   (tab, other) = (open_tab("/?case=1"), open_tab("/?case=2", browser: "other"))
   tab.set_storage_full(true)
-  shade(tab, first_answer)
+  trample_by_key(tab, first_answer)
   tab.click("Rest your case")
   choose_case(tab, "Midnight")
-  work_in_other(tab, other, each(true, false), () => shade(other, "B1"))
-  shade(tab, "A1")
+  work_in_other(tab, other, each(true, false), () => trample_by_key(other, "B1"))
+  trample_by_key(tab, "A1")
   expect tab.is_visible(notice)
 
   tab.set_storage_full(false)
-  shade(tab, "C1")
+  trample_by_key(tab, "C1")
   expect not tab.is_visible(notice)
   tab.reload()
   expect trampled(tab) == "A1 C1" and stamps(tab) == ["not guilty ★"]
@@ -88,27 +85,27 @@ test "a win that wasn't saved goes in with the next change, though that's to ano
 test "work that wasn't saved gives way to another tab's on the same case, but its hint counts" {
   (tab, other) = (open_tab("/"), open_tab("/", browser: "other"))
   tab.set_storage_full(true)
-  shade(tab, "A1")
+  trample_by_key(tab, "A1")
   tab.press("h")
   tab.set_storage_full(each(false, true))
   is_heard = each(true, false)
-  work_in_other(tab, other, is_heard, () => shade(other, "C1"))
+  work_in_other(tab, other, is_heard, () => trample_by_key(other, "C1"))
 
   // A tab that has missed the other's work drops one move.
-  if not is_heard { shade(tab, "B1") }
+  if not is_heard { trample_by_key(tab, "B1") }
   expect trampled(tab) == "C1"
   tab.set_storage_full(false)
-  shade(tab, "C2")
+  trample_by_key(tab, "C2")
   tab.reload()
   expect trampled(tab) == "C1 C2"
-  shade(tab, "D2 C3 D3 C4")
+  trample_by_key(tab, "D2 C3 D3 C4")
   tab.click("Rest your case")
   expect stamps(tab) == ["not guilty"]
 }
 
 test "a hint that wasn't saved costs the star of a win in another tab" {
   (tab, other) = (open_tab("/"), open_tab("/"))
-  shade(other, first_answer)
+  trample_by_key(other, first_answer)
   tab.set_storage_full(true)
   tab.press("h")
   tab.set_storage_full(false)
@@ -119,11 +116,11 @@ test "a hint that wasn't saved costs the star of a win in another tab" {
 
 test "a tab that has missed work on its case catches up with it, though storage is full" {
   (tab, other) = (open_tab("/"), open_tab("/", browser: "other"))
-  work_in_other(tab, other, false, () => shade(other, "C1"))
+  work_in_other(tab, other, false, () => trample_by_key(other, "C1"))
   tab.set_storage_full(true)
-  shade(tab, "A1 C2")
+  trample_by_key(tab, "A1 C2")
   tab.set_storage_full(false)
-  shade(tab, "C3")
+  trample_by_key(tab, "C3")
   tab.reload()
   expect trampled(tab) == "C1 C2 C3"
 }
@@ -131,24 +128,24 @@ test "a tab that has missed work on its case catches up with it, though storage 
 test "two tabs whose saves have both failed each save their own case, and keep the other's" {
   (first, second) = (open_tab("/?case=1"), open_tab("/?case=2"))
   for tab in [first, second] { tab.set_storage_full(true) }
-  for tab in [first, second] { shade(tab, "A1") }
+  for tab in [first, second] { trample_by_key(tab, "A1") }
   for tab in [first, second] { tab.set_storage_full(false) }
-  shade(first, "B1")
-  shade(second, "C1")
+  trample_by_key(first, "B1")
+  trample_by_key(second, "C1")
   for tab in [first, second] { tab.reload() }
   expect trampled(first) == "A1 B1" and trampled(second) == "A1 C1"
 }
 
 test "a supposition that wasn't saved goes in with the next change, still in pencil" {
   (tab, other) = (open_tab("/?case=1"), open_tab("/?case=2", browser: "other"))
-  shade(tab, "C1")
+  trample_by_key(tab, "C1")
   tab.set_storage_full(true)
   suppose(tab, "Ada", "reliable")
-  shade(tab, "A2")
+  trample_by_key(tab, "A2")
   expect tab.is_visible(notice)
   tab.set_storage_full(false)
   work_in_other(tab, other, each(true, false), () => suppose(other, "Ada", "mistaken"))
-  shade(tab, "B2")
+  trample_by_key(tab, "B2")
   tab.reload()
   expect notes(tab)
     == "C1 trampled, A2 trampled in pencil, B2 trampled in pencil, Ada reliable in pencil"
@@ -163,10 +160,10 @@ test "a Keep that wasn't saved gives way to another tab's pencil on the same cas
   tab.click("Keep")
   tab.set_storage_full(false)
   is_heard = each(true, false)
-  work_in_other(tab, other, is_heard, () => shade(other, "C2"))
+  work_in_other(tab, other, is_heard, () => trample_by_key(other, "C2"))
 
   // A tab that has missed the other's work drops one move.
-  if not is_heard { shade(tab, "B1") }
+  if not is_heard { trample_by_key(tab, "B1") }
   expect notes(tab) == "C2 trampled in pencil, Ada reliable in pencil"
   tab.click("Withdraw")
   tab.reload()

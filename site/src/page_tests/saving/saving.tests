@@ -1,6 +1,7 @@
 import test_tabs { BrowserTab, css, open_tab, wait }
+import ../../cases/answers { first_answer }
 import ../helpers/player {
-  cross_examination, first_answer, notes, plot, spare, spared, suppose, trample, trampled, witness,
+  cross_examination, notes, spare, spared, suppose, trample, trample_by_key, trampled, witness,
 }
 
 with test_tabs
@@ -148,25 +149,24 @@ type Bed = a1 | b1 | c1
 type Happening = here(Bed) | in_another_case(Bed) | storage_is(Text?) | archive_is_emptied
 type Happenings = List<Happening> where it.size <= 8
 
-fn toggle(tab: BrowserTab, bed: Bed) { tab.press_in(plot(bed.name.upper_ascii()), "t") }
-
 fn toggled(beds: [Bed], bed: Bed) -> List<Bed> { Bed.all.filter(it => beds.has(it) != (it == bed)) }
 
-fn names_of(beds: [Bed]) -> Text { beds.map(it => it.name.upper_ascii()).join(" ") }
+fn name_of(bed: Bed) -> Text { bed.name.upper_ascii() }
+fn names_of(beds: [Bed]) -> Text { beds.map(name_of).join(" ") }
 
 test "only work on a case changes its garden, whatever else happens to storage" (
   happenings: Happenings,
 ) {
   (tab, other) = (open_tab("/?case=1"), open_tab("/?case=2"))
-  toggle(tab, :a1)
+  trample_by_key(tab, "A1")
   var shaded: List<Bed> = [:a1]
   for happening in happenings {
     match happening {
       :here(bed) => {
-        toggle(tab, bed)
+        trample_by_key(tab, name_of(bed))
         shaded = toggled(shaded, bed)
       }
-      :in_another_case(bed) => toggle(other, bed)
+      :in_another_case(bed) => trample_by_key(other, name_of(bed))
       :storage_is(text) => tab.store(:local, key, text)
       :archive_is_emptied => tab.store(:local, key, `{"files": []}`)
     }
@@ -178,17 +178,17 @@ test "only work on a case changes its garden, whatever else happens to storage" 
 // The tabs are in two browsers, so that `tab` can miss what `other` saves, as if it were asleep.
 fn toggle_in_other(tab: BrowserTab, other: BrowserTab, bed: Bed, is_heard: Bool) {
   other.store(:local, key, tab.stored(:local, key))
-  toggle(other, bed)
+  trample_by_key(other, name_of(bed))
   tab.store(:local, key, other.stored(:local, key), is_heard: is_heard)
 }
 
 test "a tab that missed another's work on its case catches up, and doesn't save over it" {
   (tab, other) = (open_tab("/"), open_tab("/", browser: "other"))
-  toggle(tab, :a1)
+  trample_by_key(tab, "A1")
   toggle_in_other(tab, other, :b1, is_heard: false)
-  toggle(tab, :c1)
+  trample_by_key(tab, "C1")
   expect trampled(tab) == "A1 B1"
-  toggle(tab, :c1)
+  trample_by_key(tab, "C1")
   tab.reload()
   expect trampled(tab) == "A1 B1 C1"
 }
@@ -202,7 +202,7 @@ test "a move is saved just when it was made on the garden that was last saved" (
   for turn in turns {
     match turn {
       :here(bed) => {
-        toggle(tab, bed)
+        trample_by_key(tab, name_of(bed))
         if shown == saved { saved = toggled(saved, bed) }
       }
       :heard(bed) | :unheard(bed) => {
@@ -222,7 +222,7 @@ test "a move is saved just when it was made on the garden that was last saved" (
 test "a first move is kept if another tab has only shaded a plot and rubbed it out" {
   (tab, other) = (open_tab("/"), open_tab("/", browser: "other"))
   for _ in 0..2 { toggle_in_other(tab, other, :c1, is_heard: false) }
-  toggle(tab, :a1)
+  trample_by_key(tab, "A1")
   tab.reload()
   expect trampled(tab) == "A1"
 }
@@ -251,15 +251,15 @@ test "a supposition begins a case, and another tab follows it and can withdraw i
 
 test "a tab that missed the start or the end of a supposition drops its move, and inks nothing" {
   (tab, other) = (open_tab("/"), open_tab("/", browser: "other"))
-  toggle(other, :a1)
+  trample_by_key(other, "A1")
   suppose(other, "Ada", "reliable")
   tab.store(:local, key, other.stored(:local, key), is_heard: false)
-  toggle(tab, :b1)
+  trample_by_key(tab, "B1")
   expect notes(tab) == "A1 trampled, Ada reliable in pencil"
 
   other.click("Withdraw")
   tab.store(:local, key, other.stored(:local, key), is_heard: false)
-  if each(true, false) { tab.click("Keep") } else { toggle(tab, :c1) }
+  if each(true, false) { tab.click("Keep") } else { trample_by_key(tab, "C1") }
   expect notes(tab) == "A1 trampled"
   tab.reload()
   expect notes(tab) == "A1 trampled"
@@ -269,7 +269,7 @@ test "damage to one case's pencil costs only that case" {
   tab = open_tab("/?case=2")
   suppose(tab, "Ada", "mistaken")
   tab.visit("/?case=1")
-  toggle(tab, :a1)
+  trample_by_key(tab, "A1")
   suppose(tab, "Ada", "reliable")
   saved = tab.stored(:local, key) else panic("nothing was saved")
   tab.store(:local, key, saved.replace("reliable", "reliabel"))

@@ -1,8 +1,9 @@
 // A case that has had a hint never earns a star at its first win.
 import json
 import test_tabs { BrowserTab, css, open_tab, wait }
+import ../../cases/answers { answer_to, first_answer }
 import ../../play/archive { Archive, Win }
-import ../helpers/player { first_answer, plot, trample, trampled }
+import ../helpers/player { follow_hint, plot, trample, trample_by_key, trampled }
 
 with test_tabs
 
@@ -10,11 +11,6 @@ const key = "pigs-day-in-court"
 
 fn saved_by(tab: BrowserTab) -> Archive {
   json.decode<Archive>(tab.stored(:local, key) else panic("nothing was saved"))
-}
-
-fn follow_a_hint(tab: BrowserTab) {
-  tab.click("Ask for a hint")
-  tab.click("Follow the hint")
 }
 
 // Shades the rest of case 1's answer, rests, and gives the stamp in the list of cases.
@@ -27,7 +23,7 @@ fn stamp_for_winning(tab: BrowserTab, plots: Str = first_answer) -> Text {
 
 test "taking back a hint's move doesn't bring back the star" {
   tab = open_tab("/")
-  follow_a_hint(tab)
+  follow_hint(tab)
   tab.click(each("Undo", "Start over"))
   if each(false, true) { tab.reload() }
   expect stamp_for_winning(tab) == "not guilty"
@@ -36,13 +32,13 @@ test "taking back a hint's move doesn't bring back the star" {
 test "a case that's dropped from Adjourned still counts its hint" {
   tab = open_tab("/?case=petty-1")
   wait(1s)
-  follow_a_hint(tab)
+  follow_hint(tab)
   tab.click("Start over")
   tab.click("Cases")
   expect tab.count(css(".adjourned")) == 0
   tab.reload()
   wait(1s)
-  trample(tab, "A1 B1 C1 D1 A2 C2 A3 C3 D3 A4 B4")
+  trample(tab, answer_to("petty-1"))
   tab.click("Rest your case")
   expect tab.texts(css(".verdict")) == ["Guilty! The trail leads to the sty."]
 
@@ -72,7 +68,7 @@ test "a hint still counts when a tab that never knew of it saves the same case" 
 
 test "a hint is saved, whatever another tab saves before or after it, heard or not" {
   (tab, other) = (open_tab("/"), open_tab("/", browser: "other"))
-  other.press_in(plot("C1"), "t")
+  trample_by_key(other, "C1")
   for turn in each("hint heard", "hint unheard", "heard hint", "unheard hint").words() {
     match turn {
       "hint" => tab.press("h")

@@ -2,39 +2,14 @@
 import clock { FakeClock }
 import json
 import test_tabs { BrowserTab, css, open_tab, wait }
+import ../../cases/answers { answer_to }
 import ../../play/archive { Archive, CaseFile }
-import ../helpers/player { first_answer, notes, plot, trample, trampled }
+import ../helpers/player { notes, open_case, rest_on, trample, trample_by_key, trampled, win }
+import ../helpers/screens { small_phone }
 
 with test_tabs
 
 const key = "pigs-day-in-court"
-
-table answer_to(id: Str) -> Str {
-  "1"          => first_answer
-  "petty-1"    => "A1 B1 C1 D1 A2 C2 A3 C3 D3 A4 B4"
-  "petty-2"    => "A2 D2 A3 C3 D3 A4 C4 D4 A5 B5 C5"
-  "quarter-1"  => "B3 C3 D3 A4 B4 C4 E4 F4 C5 D5 E5 F5 D6 F6"
-  "2027-01-04" => "A2 A3 B3 A4 C4 D4 E4 A5 B5 C5"
-  "2027-01-05" => "A1 B1 C1 D1 E1 A2 B2 C2 A3 B3 B4 C4"
-  else         => panic("that case's answer isn't listed")
-}
-
-fn open_case(tab: BrowserTab, id: Str) {
-  tab.visit("/?case={id}")
-  wait(1s)
-}
-
-fn rest_on(tab: BrowserTab, plots: Str) {
-  for name in plots.words() { tab.press_in(plot(name), "t") }
-  tab.click("Rest your case")
-  expect tab.count(css(".verdict")) == 1
-}
-
-fn win(tab: BrowserTab, id: Str, with_hint: Bool = false) {
-  open_case(tab, id)
-  if with_hint { tab.click("Ask for a hint") }
-  rest_on(tab, answer_to(id))
-}
 
 // Each tally in the open list, after its entry's title.
 fn shown(tab: BrowserTab) -> List<Text> {
@@ -90,8 +65,7 @@ const noon_on_january_5 = 1_799_150_400_000
 test "on a phone, the whole tally is below its summary, and clear of the stamp"
     with Clock = FakeClock { ms: noon_on_january_5 } {
   set_time_limit(120s)
-  tab = open_tab("/")
-  tab.resize(360, 740)
+  tab = small_phone.open("1")
   win_two_daily_cases(tab)
   tab.click("Cases")
   expect shown(tab) == ["Today’s case | Daily cases: 2 closed, 1 with a ★"]
@@ -188,7 +162,7 @@ test "a win still counts once its case is forgotten, and just once if it's won a
 test "an earlier save's oldest win counts, though the first move since then forgets its case" {
   (tab, other) = (open_tab("/"), open_tab("/?case=petty-2", browser: "other"))
   wait(1s)
-  for name in answer_to("petty-2").words() { other.press_in(plot(name), "t") }
+  trample_by_key(other, answer_to("petty-2"))
   shaded = json.decode<Archive>(other.stored(:local, key) else "").files
   tab.store(:local, key, json.encode(Archive {
     files: json.decode<Archive>(full_save()).files + shaded,
@@ -205,9 +179,9 @@ test "an earlier save's oldest win counts, though the first move since then forg
 test "a tab that's still running an older page adds its wins, and takes none away" {
   tab = open_tab("/?case=1")
   tab.store(:local, key, full_save())
-  tab.press_in(plot("A1"), "t")
+  trample_by_key(tab, "A1")
   tab.store(:local, key, full_save().replace("petty-1", "high-50"), is_heard: each(true, false))
-  tab.press_in(plot("B1"), "t")
+  trample_by_key(tab, "B1")
   tab.reload()
   expect tallies(tab)
     == ["Petty Sessions | 1 closed, 1 with a ★", "The High Court | 50 closed, 50 with a ★"]
@@ -272,7 +246,7 @@ test "a hint that wasn't saved takes the star of another tab's win out of the ta
   tab.set_storage_full(false)
   is_heard = each(true, false)
   win_in_other(tab, other, "petty-1", is_heard)
-  if not is_heard { tab.press_in(plot("A1"), "t") }
+  if not is_heard { trample_by_key(tab, "A1") }
   expect tallies(tab) == ["Petty Sessions | 1 closed"]
   tab.store(:local, key, none)
   tab.visit("/?case=1")
@@ -286,7 +260,7 @@ test "damage to the archive or to the ledger costs no win that the other has" {
   saved = tab.stored(:local, name) else panic("nothing was saved")
   tab.store(:local, name, each(saved.replace("true", "7"), Text("nonsense")))
   tab.visit("/?case=1")
-  tab.press_in(plot("A1"), "t")
+  trample_by_key(tab, "A1")
   tab.reload()
   expect tallies(tab) == ["Petty Sessions | 1 closed, 1 with a ★"]
 }
@@ -308,7 +282,7 @@ test "clearing storage clears the tallies" {
   win(tab, "petty-1")
   tab.visit("/?case=1")
   for name in [key, ledger_key] { tab.store(:local, name, none) }
-  tab.press_in(plot("A1"), "t")
+  trample_by_key(tab, "A1")
   expect tallies(tab) == []
 }
 
