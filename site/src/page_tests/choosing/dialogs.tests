@@ -1,6 +1,7 @@
-import test_tabs { BrowserTab, css, open_tab, wait }
+import test_tabs { css, open_tab, wait }
 import ../../cases/answers { answer_to, first_answer }
-import ../helpers/player { entry, follow_hint, spare, spared, trample, trampled, witness }
+import ../helpers/case_list { choose_case, entry, listed }
+import ../helpers/player { follow_hint, spare, spared, trample, trampled, witness }
 
 with test_tabs
 
@@ -27,13 +28,11 @@ test "the casebook stamps each verdict, and stars those reached without a hint" 
 
 test "choosing from the list opens a case, and Back returns to the last" {
   tab = open_tab("/")
-  tab.click("Cases")
-  tab.click(entry("Today’s case"))
+  choose_case(tab, "Today’s case")
   wait(1s)
   expect tab.address() == "/?case=2027-03-01" and tab.count(css("dialog")) == 0
 
-  tab.click("Cases")
-  tab.click(entry("Quarter Sessions"))
+  choose_case(tab, "Quarter Sessions")
   wait(1s)
   expect tab.has_text(css("h1"), "Quarter Sessions") and tab.count(css(".bed, .tree")) == 36
   tab.back()
@@ -52,14 +51,6 @@ test "a fresh case that's left unfinished can be found again" {
   tab.click(css(".adjourned a"))
   wait(1s)
   expect tab.count(css(".board .mark-mistaken")) == 1
-}
-
-// What the list of cases shows, which is then closed again.
-fn listed(tab: BrowserTab, target: Str) -> List<Text> {
-  tab.click("Cases")
-  texts = tab.texts(target).map(it => it.lower_ascii())
-  tab.press("escape")
-  texts
 }
 
 test "starting over drops a case from Adjourned, and undo or a new move lists it again" {

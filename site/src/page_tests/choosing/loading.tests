@@ -1,6 +1,6 @@
 // A fresh case takes a while to make, and the player may be busy with something else by then.
 import test_tabs { BoundingBox, BrowserTab, css, open_tab, wait }
-import ../helpers/player { entry }
+import ../helpers/case_list { choose_case, entry }
 import ../helpers/pointer { Pointer, middle }
 import ../helpers/screens { large_phone }
 
@@ -58,8 +58,7 @@ test "wherever the focus and the scrolling have been put, they stay there when a
 
 test "a dialog stays as it is when Back changes the case behind it" {
   tab = large_phone.open("1")
-  tab.click("Cases")
-  tab.click(entry("Coleslaw"))
+  choose_case(tab, "Coleslaw")
   tab.press_in(each("Cases", "How to play"), "enter")
   tab.scroll_by(css("dialog"), 0.0, 200.0)
   before = surroundings(tab)

@@ -49,9 +49,6 @@ pub fn win(tab: BrowserTab, id: Str, with_hint: Bool = false) {
 pub fn trampled(tab: BrowserTab) -> Text { tab.texts(css(".bed-trampled")).join(" ") }
 pub fn spared(tab: BrowserTab) -> Text { tab.texts(css(".bed-spared")).join(" ") }
 
-// An entry in the list of cases.
-pub fn entry(title: Str) -> Text { css(".cases a", showing: title) }
-
 pub fn witness(name: Str) -> Text { css(".board .witness[aria-label^='{name} ']") }
 
 // The plots that have an outline for this purpose, found by where the outlines are drawn.

@@ -1,6 +1,7 @@
 import test_tabs { BrowserTab, css, wait }
 import ../../cases/answers { first_answer }
-import ../helpers/player { cross_examination, entry, notes, plot, trample, trampled, witness }
+import ../helpers/case_list { entry }
+import ../helpers/player { cross_examination, notes, plot, trample, trampled, witness }
 import ../helpers/pointer { Place, Pointer, middle, scroll }
 import ../helpers/screens { Screen, desktop, large_phone }
 

@@ -1,6 +1,7 @@
 // Cross-examining a witness in pencil.
 import test_tabs { BrowserTab, css, open_tab }
 import ../../cases/answers { first_answer }
+import ../helpers/case_list { stamps }
 import ../helpers/player { cross_examination, notes, plot, spare, suppose, trample, witness }
 
 with test_tabs
@@ -137,8 +138,7 @@ test "an overruling leaves a supposition open, and a verdict ends it, with a sta
   expect tab.texts(css(".verdict")) == ["Not guilty! The trail leads to the goat shed."]
   expect not notes(tab).contains("pencil") and cross_examination(tab) == []
   expect tab.name_of(witness("Ada")) == "Ada Appleby says 1, mistaken"
-  tab.click("Cases")
-  expect tab.texts(css(".cases .stamp")).map(it => it.lower_ascii()) == ["not guilty ★"]
+  expect stamps(tab) == ["not guilty ★"]
 }
 
 test "pencil is drawn in other shapes than ink, and joins up with it, until it's kept" {
@@ -208,6 +208,5 @@ test "a hint looks only at the ink, and following it withdraws the supposition i
   tab.click("Withdraw")
   trample(tab, first_answer)
   tab.click("Rest your case")
-  tab.click("Cases")
-  expect tab.texts(css(".cases .stamp")).map(it => it.lower_ascii()) == ["not guilty"]
+  expect stamps(tab) == ["not guilty"]
 }

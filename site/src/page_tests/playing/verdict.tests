@@ -1,5 +1,6 @@
 import test_tabs { css, open_tab }
 import ../../cases/answers { first_answer }
+import ../helpers/case_list { stamps }
 import ../helpers/player { notes, spared, trample, trampled, witness }
 import ../helpers/screens { large_phone }
 
@@ -124,9 +125,7 @@ test "undoing Start over on a closed case brings back its notes, and it has to b
   )
 
   expect tab.count(css(".verdict")) == 0
-  tab.click("Cases")
-  expect tab.texts(css(".cases .stamp")).map(it => it.lower_ascii()) == ["not guilty ★"]
-  tab.press("escape")
+  expect stamps(tab) == ["not guilty ★"]
   tab.click("Rest your case")
   expect tab.texts(css(".verdict")) == ["Not guilty! The trail leads to the goat shed."]
 }

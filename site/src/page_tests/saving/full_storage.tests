@@ -1,7 +1,9 @@
 // What becomes of work whose save has failed.
-import test_tabs { BrowserTab, css, open_tab }
+import test_tabs { css, open_tab }
 import ../../cases/answers { first_answer }
+import ../helpers/case_list { choose_case, stamps }
 import ../helpers/player { notes, suppose, trample, trample_by_key, trampled }
+import ../helpers/stored { failure_notice, work_in_other }
 
 with test_tabs
 
@@ -17,27 +19,6 @@ test "after a failed save and another tab's save, the next change saves the whol
   expect trampled(first) == "A1 B1 C1 D1" and trampled(second) == "B1"
 }
 
-const key = "pigs-day-in-court"
-const notice = "Your changes couldn't be saved on this device."
-
-// The tabs are in two browsers, so that `tab` can miss what `other` saves, as if it were asleep.
-fn work_in_other(tab: BrowserTab, other: BrowserTab, is_heard: Bool, work: fn()) {
-  other.store(:local, key, tab.stored(:local, key))
-  work()
-  tab.store(:local, key, other.stored(:local, key), is_heard: is_heard)
-}
-
-// This doesn't load the page again, so the tab keeps what it hasn't saved.
-fn choose_case(tab: BrowserTab, title: Str) {
-  tab.click("Cases")
-  tab.click(css(".cases a", showing: title))
-}
-
-fn stamps(tab: BrowserTab) -> List<Text> {
-  tab.click("Cases")
-  tab.texts(css(".cases .stamp")).map(it => it.lower_ascii())
-}
-
 test "in any order of failed saves and another tab's, both cases end up with all their work" {
   (tab, other) = (open_tab("/?case=1"), open_tab("/?case=2", browser: "other"))
   var here = List<Text>(), there = List<Text>()
@@ -48,7 +29,7 @@ test "in any order of failed saves and another tab's, both cases end up with all
       trample_by_key(tab, name)
       here.push(name)
     } else {
-      work_in_other(tab, other, turn == "heard", () => trample_by_key(other, name))
+      work_in_other(tab, other, is_heard: turn == "heard", () => trample_by_key(other, name))
       there.push(name)
     }
 
@@ -69,13 +50,13 @@ test "a win that wasn't saved goes in with the next change, though that's to ano
   trample_by_key(tab, first_answer)
   tab.click("Rest your case")
   choose_case(tab, "Midnight")
-  work_in_other(tab, other, each(true, false), () => trample_by_key(other, "B1"))
+  work_in_other(tab, other, is_heard: each(true, false), () => trample_by_key(other, "B1"))
   trample_by_key(tab, "A1")
-  expect tab.is_visible(notice)
+  expect tab.is_visible(failure_notice)
 
   tab.set_storage_full(false)
   trample_by_key(tab, "C1")
-  expect not tab.is_visible(notice)
+  expect not tab.is_visible(failure_notice)
   tab.reload()
   expect trampled(tab) == "A1 C1" and stamps(tab) == ["not guilty ★"]
   tab.visit("/?case=2")
@@ -116,7 +97,7 @@ test "a hint that wasn't saved costs the star of a win in another tab" {
 
 test "a tab that has missed work on its case catches up with it, though storage is full" {
   (tab, other) = (open_tab("/"), open_tab("/", browser: "other"))
-  work_in_other(tab, other, false, () => trample_by_key(other, "C1"))
+  work_in_other(tab, other, is_heard: false, () => trample_by_key(other, "C1"))
   tab.set_storage_full(true)
   trample_by_key(tab, "A1 C2")
   tab.set_storage_full(false)
@@ -142,9 +123,9 @@ test "a supposition that wasn't saved goes in with the next change, still in pen
   tab.set_storage_full(true)
   suppose(tab, "Ada", "reliable")
   trample_by_key(tab, "A2")
-  expect tab.is_visible(notice)
+  expect tab.is_visible(failure_notice)
   tab.set_storage_full(false)
-  work_in_other(tab, other, each(true, false), () => suppose(other, "Ada", "mistaken"))
+  work_in_other(tab, other, is_heard: each(true, false), () => suppose(other, "Ada", "mistaken"))
   trample_by_key(tab, "B2")
   tab.reload()
   expect notes(tab)
@@ -174,15 +155,15 @@ test "a dismissed notice stays away through further shading, and comes back with
   tab = open_tab("/")
   tab.set_storage_full(true)
   trample(tab, "C1")
-  expect tab.is_visible(notice)
+  expect tab.is_visible(failure_notice)
   tab.click("Dismiss")
   for name in "C2 D2 C3 D3 C4".words() {
     trample(tab, name)
-    expect not tab.is_visible(notice)
+    expect not tab.is_visible(failure_notice)
   }
 
   tab.click("Rest your case")
-  expect tab.is_visible(notice) and tab.count(css(".verdict")) == 1
+  expect tab.is_visible(failure_notice) and tab.count(css(".verdict")) == 1
 }
 
 test "a reload loses what wasn't saved, even a hint" {

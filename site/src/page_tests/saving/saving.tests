@@ -1,12 +1,12 @@
-import test_tabs { BrowserTab, css, open_tab, wait }
+import test_tabs { css, open_tab, wait }
 import ../../cases/answers { first_answer }
+import ../helpers/case_list { adjourned, choose_case }
 import ../helpers/player {
   cross_examination, notes, spare, spared, suppose, trample, trample_by_key, trampled, witness,
 }
+import ../helpers/stored { archive_key, copy_saves, saved_text, work_in_other }
 
 with test_tabs
-
-const key = "pigs-day-in-court"
 
 test "each case keeps its own shading and marks, and the page opens on the latest" {
   tab = open_tab("/")
@@ -33,8 +33,8 @@ test "a verdict outlasts a reload, but only if the saved patch earns it" {
   tab.reload()
   expect tab.texts(css(".verdict")) == ["Not guilty! The trail leads to the goat shed."]
 
-  saved = tab.stored(:local, key) else panic("nothing was saved")
-  tab.store(:local, key, saved.replace("spared", "trampled"))
+  saved = saved_text(tab, archive_key)
+  tab.store(:local, archive_key, saved.replace("spared", "trampled"))
   tab.reload()
   expect tab.count(css(".verdict")) == 0 and tab.count(css(".bed-trampled")) == 15
 
@@ -68,7 +68,7 @@ const half_solved = """
 // The other pins, in cases/addresses.tests, don't run the page's JavaScript as this does.
 test "a generated case that was saved half solved reopens on its own garden, and can be won" {
   tab = open_tab("/")
-  tab.store(:local, key, half_solved)
+  tab.store(:local, archive_key, half_solved)
   tab.visit("/")
   wait(1s)
   expect tab.address() == "/?case=petty-1" and trampled(tab) == "B1 D1 A2 C2"
@@ -100,7 +100,7 @@ test "a tab on another case doesn't disturb this one" {
 
 test "the game can be played when storage is garbled or full" {
   tab = open_tab("/")
-  tab.store(:local, key, "nonsense")
+  tab.store(:local, archive_key, "nonsense")
   tab.reload()
   tab.set_storage_full(true)
   trample(tab, "A1 B1")
@@ -113,16 +113,16 @@ test "a misspelled word in one case's progress costs no other case its win" {
   tab.click("Rest your case")
   tab.visit("/?case=2")
   trample(tab, "A1")
-  saved = tab.stored(:local, key) else panic("nothing was saved")
-  tab.store(:local, key, saved.replace("undecided", "undecidd"), is_heard: each(true, false))
+  saved = saved_text(tab, archive_key)
+  tab.store(
+    :local,
+    archive_key,
+    saved.replace("undecided", "undecidd"),
+    is_heard: each(true, false),
+  )
 
   // A case may be opened by loading the page again, or from the list.
-  if each(true, false) {
-    tab.visit("/?case=3")
-  } else {
-    tab.click("Cases")
-    tab.click(css(".cases a", showing: "Midnight"))
-  }
+  if each(true, false) { tab.visit("/?case=3") } else { choose_case(tab, "Midnight") }
 
   trample(tab, "A1")
   tab.reload()
@@ -137,7 +137,7 @@ test "a misspelled word in one case's progress costs no other case its win" {
 test "an open case keeps its shading and its undo when storage is cleared, and is saved again" {
   tab = open_tab("/")
   trample(tab, "A1 B1")
-  tab.store(:local, key, each(none, some("nonsense"), some(`{"files": []}`)))
+  tab.store(:local, archive_key, each(none, some("nonsense"), some(`{"files": []}`)))
   expect trampled(tab) == "A1 B1"
   tab.click("Undo")
   tab.reload()
@@ -167,25 +167,18 @@ test "only work on a case changes its garden, whatever else happens to storage" 
         shaded = toggled(shaded, bed)
       }
       :in_another_case(bed) => trample_by_key(other, name_of(bed))
-      :storage_is(text) => tab.store(:local, key, text)
-      :archive_is_emptied => tab.store(:local, key, `{"files": []}`)
+      :storage_is(text) => tab.store(:local, archive_key, text)
+      :archive_is_emptied => tab.store(:local, archive_key, `{"files": []}`)
     }
 
     expect trampled(tab) == names_of(shaded)
   }
 }
 
-// The tabs are in two browsers, so that `tab` can miss what `other` saves, as if it were asleep.
-fn toggle_in_other(tab: BrowserTab, other: BrowserTab, bed: Bed, is_heard: Bool) {
-  other.store(:local, key, tab.stored(:local, key))
-  trample_by_key(other, name_of(bed))
-  tab.store(:local, key, other.stored(:local, key), is_heard: is_heard)
-}
-
 test "a tab that missed another's work on its case catches up, and doesn't save over it" {
   (tab, other) = (open_tab("/"), open_tab("/", browser: "other"))
   trample_by_key(tab, "A1")
-  toggle_in_other(tab, other, :b1, is_heard: false)
+  work_in_other(tab, other, is_heard: false, () => trample_by_key(other, "B1"))
   trample_by_key(tab, "C1")
   expect trampled(tab) == "A1 B1"
   trample_by_key(tab, "C1")
@@ -206,7 +199,12 @@ test "a move is saved just when it was made on the garden that was last saved" (
         if shown == saved { saved = toggled(saved, bed) }
       }
       :heard(bed) | :unheard(bed) => {
-        toggle_in_other(tab, other, bed, is_heard: turn is :heard(_))
+        work_in_other(
+          tab,
+          other,
+          is_heard: turn is :heard(_),
+          () => trample_by_key(other, name_of(bed)),
+        )
         saved = toggled(saved, bed)
       }
     }
@@ -221,17 +219,13 @@ test "a move is saved just when it was made on the garden that was last saved" (
 
 test "a first move is kept if another tab has only shaded a plot and rubbed it out" {
   (tab, other) = (open_tab("/"), open_tab("/", browser: "other"))
-  for _ in 0..2 { toggle_in_other(tab, other, :c1, is_heard: false) }
+  for _ in 0..2 {
+    work_in_other(tab, other, is_heard: false, () => trample_by_key(other, "C1"))
+  }
+
   trample_by_key(tab, "A1")
   tab.reload()
   expect trampled(tab) == "A1"
-}
-
-fn adjourned(tab: BrowserTab) -> List<Text> {
-  tab.click("Cases")
-  titles = tab.texts(css(".adjourned b"))
-  tab.press("escape")
-  titles
 }
 
 test "a supposition begins a case, and another tab follows it and can withdraw it" {
@@ -253,12 +247,12 @@ test "a tab that missed the start or the end of a supposition drops its move, an
   (tab, other) = (open_tab("/"), open_tab("/", browser: "other"))
   trample_by_key(other, "A1")
   suppose(other, "Ada", "reliable")
-  tab.store(:local, key, other.stored(:local, key), is_heard: false)
+  copy_saves(from: other, to: tab, is_heard: false)
   trample_by_key(tab, "B1")
   expect notes(tab) == "A1 trampled, Ada reliable in pencil"
 
   other.click("Withdraw")
-  tab.store(:local, key, other.stored(:local, key), is_heard: false)
+  copy_saves(from: other, to: tab, is_heard: false)
   if each(true, false) { tab.click("Keep") } else { trample_by_key(tab, "C1") }
   expect notes(tab) == "A1 trampled"
   tab.reload()
@@ -271,8 +265,8 @@ test "damage to one case's pencil costs only that case" {
   tab.visit("/?case=1")
   trample_by_key(tab, "A1")
   suppose(tab, "Ada", "reliable")
-  saved = tab.stored(:local, key) else panic("nothing was saved")
-  tab.store(:local, key, saved.replace("reliable", "reliabel"))
+  saved = saved_text(tab, archive_key)
+  tab.store(:local, archive_key, saved.replace("reliable", "reliabel"))
   tab.reload()
   expect notes(tab) == ""
   tab.visit("/?case=2")

@@ -1,32 +1,21 @@
 // A case that has had a hint never earns a star at its first win.
 import json
-import test_tabs { BrowserTab, css, open_tab, wait }
+import test_tabs { css, open_tab, wait }
 import ../../cases/answers { answer_to, first_answer }
 import ../../play/archive { Archive, Win }
-import ../helpers/player { follow_hint, plot, trample, trample_by_key, trampled }
+import ../helpers/case_list { stamps }
+import ../helpers/player { follow_hint, plot, rest_on, trample, trample_by_key, trampled }
+import ../helpers/stored { copy_saves, saved_archive }
 
 with test_tabs
-
-const key = "pigs-day-in-court"
-
-fn saved_by(tab: BrowserTab) -> Archive {
-  json.decode<Archive>(tab.stored(:local, key) else panic("nothing was saved"))
-}
-
-// Shades the rest of case 1's answer, rests, and gives the stamp in the list of cases.
-fn stamp_for_winning(tab: BrowserTab, plots: Str = first_answer) -> Text {
-  trample(tab, plots)
-  tab.click("Rest your case")
-  tab.click("Cases")
-  tab.texts(css(".cases .stamp")).join(", ").lower_ascii()
-}
 
 test "taking back a hint's move doesn't bring back the star" {
   tab = open_tab("/")
   follow_hint(tab)
   tab.click(each("Undo", "Start over"))
   if each(false, true) { tab.reload() }
-  expect stamp_for_winning(tab) == "not guilty"
+  rest_on(tab, first_answer)
+  expect stamps(tab) == ["not guilty"]
 }
 
 test "a case that's dropped from Adjourned still counts its hint" {
@@ -42,18 +31,19 @@ test "a case that's dropped from Adjourned still counts its hint" {
   tab.click("Rest your case")
   expect tab.texts(css(".verdict")) == ["Guilty! The trail leads to the sty."]
 
-  expect saved_by(tab).win(:sitting(:petty, 1)) == Win { verdict: :guilty, was_unaided: false }
+  expect saved_archive(tab).win(:sitting(:petty, 1)) == Win { verdict: :guilty, was_unaided: false }
 }
 
 test "a hint still counts, and shows, when its tab catches up with work that it had missed" {
   (tab, other) = (open_tab("/"), open_tab("/", browser: "other"))
   trample(other, "C1")
-  tab.store(:local, key, other.stored(:local, key), is_heard: false)
+  copy_saves(from: other, to: tab, is_heard: false)
   tab.click("Ask for a hint")
   expect trampled(tab) == "C1"
   advice = tab.texts(css(".advice"))
   if each(false, true) { tab.reload() }
-  expect stamp_for_winning(tab, "C2 D2 C3 D3 C4") == "not guilty"
+  rest_on(tab, "C2 D2 C3 D3 C4")
+  expect stamps(tab) == ["not guilty"]
   expect advice
     == ["Bess Bramble says 0, but the view already has 1 trampled. So Bess is mistaken."]
 }
@@ -62,8 +52,9 @@ test "a hint still counts when a tab that never knew of it saves the same case" 
   (tab, other) = (open_tab("/"), open_tab("/", browser: "other"))
   tab.click("Ask for a hint")
   trample(other, "C1")
-  tab.store(:local, key, other.stored(:local, key))
-  expect stamp_for_winning(tab, "C2 D2 C3 D3 C4") == "not guilty"
+  copy_saves(from: other, to: tab, is_heard: true)
+  rest_on(tab, "C2 D2 C3 D3 C4")
+  expect stamps(tab) == ["not guilty"]
 }
 
 test "a hint is saved, whatever another tab saves before or after it, heard or not" {
@@ -72,10 +63,10 @@ test "a hint is saved, whatever another tab saves before or after it, heard or n
   for turn in each("hint heard", "hint unheard", "heard hint", "unheard hint").words() {
     match turn {
       "hint" => tab.press("h")
-      else => tab.store(:local, key, other.stored(:local, key), is_heard: turn == "heard")
+      else => copy_saves(from: other, to: tab, is_heard: turn == "heard")
     }
   }
 
   tab.press_in(plot("C2"), each("t", "s"))
-  expect saved_by(tab).progress_on(:chapter(1)) is some(progress) and progress.has_had_hint
+  expect saved_archive(tab).progress_on(:chapter(1)) is some(progress) and progress.has_had_hint
 }

@@ -4,33 +4,21 @@ import json
 import test_tabs { BrowserTab, css, open_tab, wait }
 import ../../cases/answers { answer_to }
 import ../../play/archive { Archive, CaseFile }
+import ../helpers/case_list { tallies, tallies_on_show }
 import ../helpers/player { notes, open_case, rest_on, trample, trample_by_key, trampled, win }
 import ../helpers/screens { small_phone }
+import ../helpers/stored {
+  archive_key, earlier_save, failure_notice, ledger_key, saved_archive, saved_text, work_in_other,
+}
 
 with test_tabs
-
-const key = "pigs-day-in-court"
-
-// Each tally in the open list, after its entry's title.
-fn shown(tab: BrowserTab) -> List<Text> {
-  titles = tab.texts(css(".cases a:has(.tally) b"))
-  lines = tab.texts(css(".cases .tally"))
-  List.filled_by(lines.size, at => "{titles[at]} | {lines[at]}")
-}
-
-fn tallies(tab: BrowserTab) -> List<Text> {
-  tab.click("Cases")
-  found = shown(tab)
-  tab.press("escape")
-  found
-}
 
 test "a court has no tally until a case is won there, and the top line doesn't count it" {
   tab = open_tab("/")
   expect tallies(tab) == []
   win(tab, "petty-1")
   tab.click("Cases")
-  expect shown(tab) == ["Petty Sessions | 1 closed, 1 with a ★"]
+  expect tallies_on_show(tab) == ["Petty Sessions | 1 closed, 1 with a ★"]
   expect tab.texts(css(".closed"))[0].starts_with("0 of 12 cases closed.")
   expect tab.name_of(css(".cases a:has(.tally)"))
     == "Petty Sessions 5 × 5, by plain steps 1 closed, 1 with a ★"
@@ -68,7 +56,7 @@ test "on a phone, the whole tally is below its summary, and clear of the stamp"
   tab = small_phone.open("1")
   win_two_daily_cases(tab)
   tab.click("Cases")
-  expect shown(tab) == ["Today’s case | Daily cases: 2 closed, 1 with a ★"]
+  expect tallies_on_show(tab) == ["Today’s case | Daily cases: 2 closed, 1 with a ★"]
 
   today = "a[href='?case=2027-01-05']"
   tab.focus(css(today))
@@ -89,23 +77,19 @@ test "neither a casebook win nor an overruled case is in a tally" {
   tab.click("Rest your case")
   tab.click("Cases")
   expect tab.texts(css(".closed"))[0].starts_with("1 of 12 cases closed.")
-  expect tab.texts(css(".adjourned b")) == ["Petty Sessions, No. 1"] and shown(tab) == []
+  expect tab.texts(css(".adjourned b")) == ["Petty Sessions, No. 1"] and tallies_on_show(tab) == []
 }
 
 test "an open list shows a win in another tab" {
   (tab, other) = (open_tab("/"), open_tab("/"))
   tab.click("Cases")
   win(other, "quarter-1")
-  expect shown(tab) == ["Quarter Sessions | 1 closed, 1 with a ★"]
+  expect tallies_on_show(tab) == ["Quarter Sessions | 1 closed, 1 with a ★"]
 }
-
-// The page wrote this before it had tallies. petty-1 was won with no hint, and petty-2 has only A2
-// trampled.
-const earlier_save: [u8] = embed "save_before_tallies.json"
 
 test "a save from before there were tallies opens as it was, and its win counts" {
   tab = open_tab("/")
-  tab.store(:local, key, earlier_save.utf8_lossy())
+  tab.store(:local, archive_key, earlier_save.utf8_lossy())
   open_case(tab, "petty-2")
   expect tallies(tab) == ["Petty Sessions | 1 closed, 1 with a ★"] and trampled(tab) == "A2"
   rest_on(tab, "D2 A3 C3 D3 A4 C4 D4 A5 B5 C5")
@@ -117,7 +101,7 @@ test "a win is saved under the same keys, and in the same form, as it always was
   win(tab, "petty-1")
   open_case(tab, "petty-2")
   trample(tab, "A2")
-  expect tab.stored(:local, key) == Text(earlier_save.utf8_lossy().trim())
+  expect tab.stored(:local, archive_key) == Text(earlier_save.utf8_lossy().trim())
   expect tab.stored(:local, ledger_key) == `{"on_file":{"petty-1":true},"forgotten":{}}`
 }
 
@@ -142,16 +126,12 @@ fn full_save() -> Text {
 
 const high_court = "The High Court | 49 closed, 49 with a ★"
 
-fn has_file(tab: BrowserTab, id: Str) -> Bool {
-  json.decode<Archive>(tab.stored(:local, key) else "").files.any(it => it.id == id)
-}
-
 test "a win still counts once its case is forgotten, and just once if it's won again" {
   set_time_limit(120s)
   tab = open_tab("/")
-  tab.store(:local, key, full_save())
+  tab.store(:local, archive_key, full_save())
   win(tab, "petty-2", with_hint: true)
-  expect not has_file(tab, "petty-1")
+  expect saved_archive(tab).files.all(it => it.id != "petty-1")
   expect tallies(tab) == ["Petty Sessions | 2 closed, 1 with a ★", high_court]
 
   win(tab, "petty-1", with_hint: true)
@@ -163,61 +143,52 @@ test "an earlier save's oldest win counts, though the first move since then forg
   (tab, other) = (open_tab("/"), open_tab("/?case=petty-2", browser: "other"))
   wait(1s)
   trample_by_key(other, answer_to("petty-2"))
-  shaded = json.decode<Archive>(other.stored(:local, key) else "").files
-  tab.store(:local, key, json.encode(Archive {
+  shaded = saved_archive(other).files
+  tab.store(:local, archive_key, json.encode(Archive {
     files: json.decode<Archive>(full_save()).files + shaded,
   }))
 
   open_case(tab, "petty-2")
   rest_on(tab, "")
   tab.visit("/?case=1")
-  expect not has_file(tab, "petty-1")
+  expect saved_archive(tab).files.all(it => it.id != "petty-1")
   expect tallies(tab) == ["Petty Sessions | 2 closed, 2 with a ★", high_court]
 }
 
 // An older page writes only the archive. This one has won high-50, and so forgotten petty-1.
 test "a tab that's still running an older page adds its wins, and takes none away" {
   tab = open_tab("/?case=1")
-  tab.store(:local, key, full_save())
+  tab.store(:local, archive_key, full_save())
   trample_by_key(tab, "A1")
-  tab.store(:local, key, full_save().replace("petty-1", "high-50"), is_heard: each(true, false))
+  tab.store(
+    :local,
+    archive_key,
+    full_save().replace("petty-1", "high-50"),
+    is_heard: each(true, false),
+  )
   trample_by_key(tab, "B1")
   tab.reload()
   expect tallies(tab)
     == ["Petty Sessions | 1 closed, 1 with a ★", "The High Court | 50 closed, 50 with a ★"]
 }
 
-const ledger_key = "pigs-day-in-court-wins"
-
-// The tabs are in two browsers, so that `tab` can miss what `other` saves, as if it were asleep.
-fn win_in_other(tab: BrowserTab, other: BrowserTab, id: Str, is_heard: Bool) {
-  for name in [key, ledger_key] { other.store(:local, name, tab.stored(:local, name)) }
-  win(other, id)
-
-  // A real tab writes both before another hears of either, so what `tab` writes in answer to the
-  // archive must come last.
-  for name in [ledger_key, key] {
-    tab.store(:local, name, other.stored(:local, name), is_heard: is_heard)
-  }
-}
-
 test "wins whose saves failed are saved at the next change, beside another tab's" {
   set_time_limit(120s)
   (tab, other) = (open_tab("/"), open_tab("/", browser: "other"))
-  tab.store(:local, key, full_save())
+  tab.store(:local, archive_key, full_save())
   open_case(tab, "petty-2")
   tab.set_storage_full(true)
   rest_on(tab, answer_to("petty-2"))
   expect tallies(tab) == ["Petty Sessions | 2 closed, 2 with a ★", high_court]
 
   tab.set_storage_full(each(true, false))
-  win_in_other(tab, other, "quarter-1", each(true, false))
+  work_in_other(tab, other, is_heard: each(true, false), () => win(other, "quarter-1"))
   tab.set_storage_full(false)
   tab.click("Start over")
-  expect not tab.is_visible("Your changes couldn't be saved on this device.")
+  expect not tab.is_visible(failure_notice)
 
   // With the archive gone, only the ledger can tell.
-  tab.store(:local, key, none)
+  tab.store(:local, archive_key, none)
   tab.visit("/?case=1")
   expect tallies(tab) == [
     "Petty Sessions | 2 closed, 2 with a ★",
@@ -233,8 +204,8 @@ test "an open list shows a win in another tab, though its own tab's saves have f
   tab.set_storage_full(true)
   rest_on(tab, answer_to("petty-1"))
   tab.click("Cases")
-  win_in_other(tab, other, "petty-2", true)
-  expect shown(tab) == ["Petty Sessions | 2 closed, 2 with a ★"]
+  work_in_other(tab, other, is_heard: true, () => win(other, "petty-2"))
+  expect tallies_on_show(tab) == ["Petty Sessions | 2 closed, 2 with a ★"]
 }
 
 test "a hint that wasn't saved takes the star of another tab's win out of the tally too" {
@@ -245,10 +216,10 @@ test "a hint that wasn't saved takes the star of another tab's win out of the ta
   tab.press("h")
   tab.set_storage_full(false)
   is_heard = each(true, false)
-  win_in_other(tab, other, "petty-1", is_heard)
+  work_in_other(tab, other, is_heard, () => win(other, "petty-1"))
   if not is_heard { trample_by_key(tab, "A1") }
   expect tallies(tab) == ["Petty Sessions | 1 closed"]
-  tab.store(:local, key, none)
+  tab.store(:local, archive_key, none)
   tab.visit("/?case=1")
   expect tallies(tab) == ["Petty Sessions | 1 closed"]
 }
@@ -256,8 +227,8 @@ test "a hint that wasn't saved takes the star of another tab's win out of the ta
 test "damage to the archive or to the ledger costs no win that the other has" {
   tab = open_tab("/")
   win(tab, "petty-1")
-  name = each(key, ledger_key)
-  saved = tab.stored(:local, name) else panic("nothing was saved")
+  name = each(archive_key, ledger_key)
+  saved = saved_text(tab, name)
   tab.store(:local, name, each(saved.replace("true", "7"), Text("nonsense")))
   tab.visit("/?case=1")
   trample_by_key(tab, "A1")
@@ -281,7 +252,7 @@ test "clearing storage clears the tallies" {
   tab = open_tab("/")
   win(tab, "petty-1")
   tab.visit("/?case=1")
-  for name in [key, ledger_key] { tab.store(:local, name, none) }
+  for name in [archive_key, ledger_key] { tab.store(:local, name, none) }
   trample_by_key(tab, "A1")
   expect tallies(tab) == []
 }
@@ -293,12 +264,12 @@ test "if the archive is cut short, every case begins afresh, and only the tallie
   open_case(tab, "2")
   trample(tab, "A1")
   expect tab.count(css(".primer")) == 0
-  saved = tab.stored(:local, key) else panic("nothing was saved")
-  tab.store(:local, key, saved.first_bytes(200))
+  saved = saved_text(tab, archive_key)
+  tab.store(:local, archive_key, saved.first_bytes(200))
   open_case(tab, "2")
   expect notes(tab) == "" and tab.count(css(".primer")) == 1
   tab.click("Cases")
   expect tab.texts(css(".closed"))[0].starts_with("0 of 12 cases closed.")
   expect tab.count(css(".cases .stamp")) == 0
-  expect shown(tab) == ["Petty Sessions | 1 closed, 1 with a ★"]
+  expect tallies_on_show(tab) == ["Petty Sessions | 1 closed, 1 with a ★"]
 }
