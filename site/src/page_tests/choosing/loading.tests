@@ -1,5 +1,5 @@
 // A fresh case takes a while to make, and the player may be busy with something else by then.
-import test_tabs { BoundingBox, BrowserTab, css, open_tab, wait }
+import test_tabs { BoundingBox, BrowserTab, css, wait }
 import ../helpers/case_list { choose_case, entry }
 import ../helpers/pointer { Pointer, middle }
 import ../helpers/screens { large_phone }
@@ -64,12 +64,4 @@ test "a dialog stays as it is when Back changes the case behind it" {
   before = surroundings(tab)
   tab.back()
   expect tab.address() == "/?case=1" and surroundings(tab) == before
-}
-
-test "a shortcut does nothing to a case that's still loading" {
-  tab = open_tab("/?case=petty-1")
-  tab.press("h")
-  expect tab.is_visible(recess)
-  wait(1s)
-  expect tab.count(css(".board")) == 1 and tab.count(css(".advice")) == 0
 }

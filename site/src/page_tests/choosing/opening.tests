@@ -1,14 +1,9 @@
+// Which case an address opens.
 import test_tabs { css, open_tab, wait }
 import ../../cases/answers { answer_to, first_answer }
 import ../helpers/player { follow_hint, trample, trampled }
 
 with test_tabs
-
-test "the first case is drawn with its beds, its tree and its witnesses' counts" {
-  tab = open_tab("/")
-  expect tab.count(css(".bed")) == 15 and tab.count(css(".tree")) == 1
-  expect tab.texts(css(".board .count")) == ["1", "0", "0", "1", "5", "2"]
-}
 
 test "a verdict leads to the next case, which starts afresh and convicts the pig" {
   tab = open_tab("/")

@@ -1,5 +1,6 @@
 // What the court says has to be seen on a phone, where it's below the garden.
-import test_tabs { BrowserTab, css }
+import test_tabs { BrowserTab, css, open_tab }
+import ../../cases/answers { first_answer }
 import ../helpers/player { notes, plot, spare, trample, witness }
 import ../helpers/pointer { scroll }
 import ../helpers/screens { Screen, large_phone, small_phone }
@@ -152,4 +153,21 @@ test "nothing below the garden moves as witnesses are called and marked, or as a
   spare(tab, "B7 C7 D7 E7 F7 D6 E6")
   expect tab.has_text(css(".finding"), "Fern Foxglove is mistaken, yet 0 couldn’t be off by one.")
   expect tab.bounding_box(css(".cross-examination")).height == open_height
+}
+
+test "the largest garden and the longest name fit a small phone" {
+  tab = open_tab("/?case=11")
+  tab.resize(340, 700)
+  tab.click(witness("Dulcie"))
+  expect not tab.overflows_horizontally(css("html"))
+    and not tab.overflows_horizontally(css(".stand"))
+}
+
+test "the verdict is brought into view on a phone" {
+  tab = open_tab("/")
+  tab.resize(390, 720)
+  trample(tab, first_answer)
+  tab.click("Rest your case")
+  verdict = tab.bounding_box(css(".verdict"))
+  expect 0.0 < verdict.y and verdict.y + verdict.height < 720.0
 }

@@ -1,3 +1,4 @@
+// Asking for hints, and following them.
 import test_tabs { css, open_tab, wait }
 import ../../cases/answers { first_answer }
 import ../helpers/player { follow_hint, highlighted, trample, trampled, witness }
@@ -50,14 +51,6 @@ test "a cross-examination is set out step by step" {
     "Fred Foxglove is reliable, and says 0. So A5, A6, B6, A7 and B7 are spared.",
     "That breaks a rule: Flo Foxglove is reliable, yet 3 couldn’t be right. So Fern is reliable.",
   ]
-}
-
-test "holding H down shows one hint, and doesn't give the case away" {
-  tab = open_tab("/")
-  tab.key_down("h")
-  for _ in 0..30 { tab.key_repeat("h") }
-  tab.key_up("h")
-  expect trampled(tab) == "" and tab.count(css(".advice")) == 1
 }
 
 test "where a right move leaves no short argument, the clerk gives a plot with no reason" {

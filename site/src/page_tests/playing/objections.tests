@@ -1,3 +1,4 @@
+// What the judge objects to as the garden is shaded.
 import test_tabs { BrowserTab, css, open_tab }
 import ../helpers/player { highlighted, spare, trample, witness }
 

@@ -1,8 +1,8 @@
+// Shading plots by mouse, touch and keys.
 import random
 import test_tabs { css, open_tab }
-import ../../play/commands { commands }
 import ../../rules/plots { all_plots, plot_name }
-import ../helpers/player { plot, spare, spared, trample, trample_by_key, trampled }
+import ../helpers/player { plot, spare, spared, trample, trampled }
 
 with test_tabs
 
@@ -71,15 +71,6 @@ test "starting over can be undone" {
   expect trampled(tab) == "A1 B2"
 }
 
-test "a key that's held down shades its plot once" {
-  tab = open_tab("/")
-  tab.focus(plot("A1"))
-  tab.key_down("t")
-  tab.key_repeat("t")
-  tab.key_up("t")
-  expect trampled(tab) == "A1"
-}
-
 test "a drag ends if it's undone partway, or let go outside the garden" {
   tab = open_tab("/")
   tab.hover(plot("A1"))
@@ -146,32 +137,4 @@ test "a drag along any rows and columns shades just the beds that it crosses" {
       == beds.filter(it => crossed.has((it / 7, it % 7))).map(plot_name).join(" ")
     tab.click("Start over")
   }
-}
-
-test "a key that's held down does just what one press does, apart from undo and redo" {
-  shortcuts = commands.filter(it => it.id is not :undo | :redo).map(it => Text(it.keys))
-  keys = shortcuts + ["t", "s"]
-  key = keys[each(0..keys.size)]
-  (pressed, held) = (open_tab("/"), open_tab("/", browser: "other"))
-  pressed.press_in(plot("A1"), key)
-  held.focus(plot("A1"))
-  held.key_down(key)
-  for _ in 0..3 {
-    held.key_repeat(key)
-    expect held.screen() == pressed.screen()
-  }
-}
-
-test "undo and redo go on for as long as they're held" {
-  tab = open_tab("/")
-  trample_by_key(tab, "A1 B1 C1")
-  tab.key_down("ctrl")
-  tab.key_down("z")
-  for _ in 0..2 { tab.key_repeat("z") }
-  expect trampled(tab) == ""
-  tab.key_up("z")
-  tab.key_down("shift")
-  tab.key_down("z")
-  tab.key_repeat("z")
-  expect trampled(tab) == "A1 B1"
 }

@@ -1,3 +1,4 @@
+// Resting a case, to a verdict or an overruling.
 import test_tabs { css, open_tab }
 import ../../cases/answers { first_answer }
 import ../helpers/case_list { stamps }

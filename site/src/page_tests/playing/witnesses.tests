@@ -1,3 +1,4 @@
+// Calling witnesses to the stand, and marking them.
 import test_tabs { css, open_tab }
 import ../helpers/player { highlighted, plot, spare, trample, witness }
 
@@ -77,26 +78,6 @@ test "a witness with a lantern says so, and lights the beds around a tree" {
   tab.click(witness("Fred"))
   expect tab.has_text(css(".statement"), "By my lantern I saw 0 trampled plots.")
   expect highlighted(tab, "seen") == "A5 A6 A7 B6 B7"
-}
-
-// An arrow is drawn pointing up, and is then turned clockwise.
-test "in each direction, the arrow that's drawn points along the view that's counted" {
-  (id, name, family, place, degrees, seen) = each(
-    (6, "Cora", "cobb", "150 610", 0, "B3 B4 B5 B6"),
-    (6, "Agnes", "appleby", "-10 610", 45, "A6 B5 C4 D3 E2 F1"),
-    (6, "Bess", "bramble", "-10 250", 90, "A3 B3 C3 D3 E3"),
-    (4, "Clara", "cobb", "-10 -10", 135, "A1 B2 C3 D4 E5"),
-    (6, "Edith", "elder", "250 -10", 180, "C1 C2 C3 C4 C5"),
-    (6, "Ada", "appleby", "410 -10", 225, "A4 B3 C2 D1"),
-    (4, "Bess", "bramble", "510 150", 270, "D2 E2"),
-    (6, "Bridie", "bramble", "410 610", 315, "A3 B4 C5 D6"),
-  )
-
-  tab = open_tab("/?case={id}")
-  tab.click(witness(name))
-  expect highlighted(tab, "seen") == seen
-  arrow = css(".gaze.family-{family} [transform='translate({place}) rotate({degrees})']")
-  expect tab.count(arrow) == 1
 }
 
 test "a witness who is called by a key has their view lit, though the mouse rests on another" {

@@ -5,7 +5,7 @@ import test_tabs { BrowserTab, css, open_tab, wait }
 import ../../cases/answers { answer_to }
 import ../../play/archive { Archive, CaseFile }
 import ../helpers/case_list { tallies, tallies_on_show }
-import ../helpers/player { notes, open_case, rest_on, trample, trample_by_key, trampled, win }
+import ../helpers/player { open_case, rest_on, trample, trample_by_key, trampled, win }
 import ../helpers/screens { small_phone }
 import ../helpers/stored {
   archive_key, earlier_save, failure_notice, ledger_key, saved_archive, saved_text, work_in_other,
@@ -94,15 +94,6 @@ test "a save from before there were tallies opens as it was, and its win counts"
   expect tallies(tab) == ["Petty Sessions | 1 closed, 1 with a ★"] and trampled(tab) == "A2"
   rest_on(tab, "D2 A3 C3 D3 A4 C4 D4 A5 B5 C5")
   expect tallies(tab) == ["Petty Sessions | 2 closed, 2 with a ★"]
-}
-
-test "a win is saved under the same keys, and in the same form, as it always was" {
-  tab = open_tab("/")
-  win(tab, "petty-1")
-  open_case(tab, "petty-2")
-  trample(tab, "A2")
-  expect tab.stored(:local, archive_key) == Text(earlier_save.utf8_lossy().trim())
-  expect tab.stored(:local, ledger_key) == `{"on_file":{"petty-1":true},"forgotten":{}}`
 }
 
 test "a case that's started over still counts, and winning it again changes nothing" {
@@ -255,21 +246,4 @@ test "clearing storage clears the tallies" {
   for name in [archive_key, ledger_key] { tab.store(:local, name, none) }
   trample_by_key(tab, "A1")
   expect tallies(tab) == []
-}
-
-test "if the archive is cut short, every case begins afresh, and only the tallies are left" {
-  tab = open_tab("/")
-  win(tab, "1")
-  win(tab, "petty-1")
-  open_case(tab, "2")
-  trample(tab, "A1")
-  expect tab.count(css(".primer")) == 0
-  saved = saved_text(tab, archive_key)
-  tab.store(:local, archive_key, saved.first_bytes(200))
-  open_case(tab, "2")
-  expect notes(tab) == "" and tab.count(css(".primer")) == 1
-  tab.click("Cases")
-  expect tab.texts(css(".closed"))[0].starts_with("0 of 12 cases closed.")
-  expect tab.count(css(".cases .stamp")) == 0
-  expect tallies_on_show(tab) == ["Petty Sessions | 1 closed, 1 with a ★"]
 }

@@ -1,10 +1,14 @@
+// Saving, reloading, other tabs and damaged saves.
 import test_tabs { css, open_tab, wait }
 import ../../cases/answers { first_answer }
-import ../helpers/case_list { adjourned, choose_case }
+import ../helpers/case_list { adjourned, choose_case, tallies_on_show }
 import ../helpers/player {
-  cross_examination, notes, spare, spared, suppose, trample, trample_by_key, trampled, witness,
+  cross_examination, notes, open_case, spare, spared, suppose, trample, trample_by_key, trampled,
+  win, witness,
 }
-import ../helpers/stored { archive_key, copy_saves, saved_text, work_in_other }
+import ../helpers/stored {
+  archive_key, copy_saves, earlier_save, ledger_key, saved_text, work_in_other,
+}
 
 with test_tabs
 
@@ -271,4 +275,30 @@ test "damage to one case's pencil costs only that case" {
   expect notes(tab) == ""
   tab.visit("/?case=2")
   expect notes(tab) == "Ada mistaken in pencil"
+}
+
+test "a win is saved under the same keys, and in the same form, as it always was" {
+  tab = open_tab("/")
+  win(tab, "petty-1")
+  open_case(tab, "petty-2")
+  trample(tab, "A2")
+  expect tab.stored(:local, archive_key) == Text(earlier_save.utf8_lossy().trim())
+  expect tab.stored(:local, ledger_key) == `{"on_file":{"petty-1":true},"forgotten":{}}`
+}
+
+test "if the archive is cut short, every case begins afresh, and only the tallies are left" {
+  tab = open_tab("/")
+  win(tab, "1")
+  win(tab, "petty-1")
+  open_case(tab, "2")
+  trample(tab, "A1")
+  expect tab.count(css(".primer")) == 0
+  saved = saved_text(tab, archive_key)
+  tab.store(:local, archive_key, saved.first_bytes(200))
+  open_case(tab, "2")
+  expect notes(tab) == "" and tab.count(css(".primer")) == 1
+  tab.click("Cases")
+  expect tab.texts(css(".closed"))[0].starts_with("0 of 12 cases closed.")
+  expect tab.count(css(".cases .stamp")) == 0
+  expect tallies_on_show(tab) == ["Petty Sessions | 1 closed, 1 with a ★"]
 }

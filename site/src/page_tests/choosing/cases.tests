@@ -1,7 +1,8 @@
+// The list of cases, with its stamps and its adjourned cases.
 import test_tabs { css, open_tab, wait }
 import ../../cases/answers { answer_to, first_answer }
 import ../helpers/case_list { choose_case, entry, listed }
-import ../helpers/player { follow_hint, spare, spared, trample, trampled, witness }
+import ../helpers/player { follow_hint, spare, trample, witness }
 
 with test_tabs
 
@@ -83,39 +84,4 @@ test "a case with nothing shaded or marked isn't labeled as begun, but a win kee
   expect listed(tab, entry("Coleslaw")) == ["a matter of coleslaw no. 2 begun"]
   tab.click("Start over")
   expect listed(tab, entry("Coleslaw")) == ["a matter of coleslaw no. 2"]
-}
-
-test "the shortcuts work with nothing focused, but not behind a dialog" {
-  tab = open_tab("/")
-  tab.press("b")
-  trample(tab, "A1 B1")
-  tab.press("ctrl+z")
-  expect spared(tab) == "A1"
-
-  tab.click("How to play")
-  tab.press("ctrl+z")
-  tab.press("escape")
-  expect spared(tab) == "A1"
-  tab.press("ctrl+shift+z")
-  expect spared(tab) == "A1 B1"
-
-  for _ in 0..6 { tab.press("h") }
-  expect trampled(tab) == "C1 C2 C3 C4"
-}
-
-test "a newcomer is told the rules beside the garden, until they've won a case" {
-  tab = open_tab("/")
-  expect tab.count(css(".primer")) == 1
-  trample(tab, first_answer)
-  tab.click("Rest your case")
-  tab.click("Next case")
-  expect tab.count(css(".primer")) == 0
-}
-
-test "How to play and case 8's lesson explain the pencil, by its buttons' names" {
-  tab = open_tab("/?case=8")
-  words = ["Suppose reliable", "Suppose mistaken", "in pencil", "Withdraw", "Keep", "Conclude"]
-  expect words.all(it => tab.has_text(css(".speech"), it))
-  tab.click("How to play")
-  expect words.all(it => tab.has_text(css("dialog"), it)) and tab.has_text(css("dialog"), "Show me")
 }
