@@ -1,0 +1,27 @@
+// Shading plots and marking witnesses, in ink or in pencil.
+part of trial
+
+pub fn Trial.begin_stroke(edit self, plot: Plot, brush: Shade) {
+  @stroke = none
+  if @is_over() or not @case.evidence.garden.is_bed(plot) { return }
+  @stroke = Stroke(plot, brush, @notebook)
+  @extend_stroke(spot_of(plot))
+}
+
+pub fn Trial.extend_stroke(edit self, spot: Spot) {
+  stroke = @stroke else return
+  crossed = stroke.plots_up_to(spot, @case.evidence.garden, @notes().shading)
+  shaded = @notebook.after(:shade(crossed, stroke.to))
+  draws = shaded != @notebook
+  if draws {
+    if stroke.has_drawn { @show(shaded) } else { @revise(shaded) }
+  }
+
+  @stroke = Stroke { ..stroke, last: spot, has_drawn: stroke.has_drawn or draws }
+}
+
+pub fn Trial.end_stroke(edit self) { @stroke = none }
+
+pub fn Trial.mark(edit self, witness: Witness, mark: Mark) {
+  if not @is_over() { @revise(@notebook.after(:mark([witness], mark))) }
+}
