@@ -9,8 +9,8 @@ import ./advice { Advice }
 import ./cross_examination { turn_to_supposition }
 
 pub view Bench(edit trial: Trial, lesson: Str, epilogue: Str) {
-  fn show_hint() {
-    @trial.show_hint()
+  fn pencil_in_hint() {
+    @trial.pencil_in_hint()
     turn_to_supposition()
   }
 
@@ -38,7 +38,7 @@ pub view Bench(edit trial: Trial, lesson: Str, epilogue: Str) {
         <header>
           <h2 id="whisper" class="advising">"The clerk whispers"</h2>
           if hint is :argument(:cross_examination(_)) {
-            <button class="small" on.click={show_hint()}>"Show me"</button>
+            <button class="small" on.click={pencil_in_hint()}>"Show me"</button>
           }
         </header>
         <Advice hint={hint}/>

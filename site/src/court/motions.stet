@@ -41,7 +41,7 @@ pub view Motions(edit trial: Trial, next: Docket) {
 
 // Asks for a hint or follows one. If its words are too long for the screen, their start shows.
 pub fn consult_clerk(edit trial: Trial) {
-  trial.use_hint()
+  if trial.can_follow_hint() { trial.follow_hint() } else { trial.ask_for_hint() }
   if trial.hint is none { return }
   Window.scroll_into_view("bench")
   Window.scroll_into_view("whisper")

@@ -132,13 +132,12 @@ fn play_both(edit trial: Trial, before: Sheet, play: Play, edit rng: random.Rng)
         }
       }
     }
-    :hint => {
-      if trial.hint is some(hint) and hint.move() is some(move) {
-        sheet = Sheet { ink: before.ink }
-        sheet.write(move)
-      }
-
-      trial.use_hint()
+    :hint => if trial.hint is some(hint) and hint.move() is some(move) {
+      sheet = Sheet { ink: before.ink }
+      sheet.write(move)
+      trial.follow_hint()
+    } else {
+      trial.ask_for_hint()
     }
     :show => {
       if trial.hint is some(:argument(:cross_examination(it))) {
@@ -146,7 +145,7 @@ fn play_both(edit trial: Trial, before: Sheet, play: Play, edit rng: random.Rng)
         for step in it.chain { sheet.write(step.move) }
       }
 
-      trial.show_hint()
+      trial.pencil_in_hint()
     }
     :start_over => {
       trial.start_over()

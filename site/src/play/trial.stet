@@ -62,7 +62,7 @@ pub type Trial {
   // No move ever forgets a hint.
   claim every method { @has_had_hint or not old @has_had_hint }
   // Supposing never costs a star. Only a hint does, here or in another tab.
-  claim every method except [use_hint, catch_up] { @has_had_hint == old @has_had_hint }
+  claim every method except [ask_for_hint, catch_up] { @has_had_hint == old @has_had_hint }
   // Under a supposition, the ink and the supposed mark stay as they are. The public methods that
   // are left out say what they leave, apart from undo and redo, which bring back a whole notebook.
   claim every method except [
@@ -70,14 +70,14 @@ pub type Trial {
     keep,
     conclude,
     rest,
-    use_hint,
-    show_hint,
+    follow_hint,
+    pencil_in_hint,
     start_over,
     catch_up,
     undo,
     redo,
-    revise,
-    show,
+    take_step,
+    set_notebook,
   ] {
     if old @notebook.supposition is some(was) {
       @notebook.ink == old @notebook.ink
@@ -114,15 +114,16 @@ pub fn Trial.can_undo(self) -> Bool { @history.can_undo() }
 pub fn Trial.can_redo(self) -> Bool { @history.can_redo() }
 pub fn Trial.is_blank(self) -> Bool { @notes() == Notes.blank(@case.evidence.garden) }
 
-// Makes one change that can be undone.
-fn Trial.revise(edit self, notebook: Notebook) {
+// Sets the notebook as one step that can be undone. If that would change nothing, it's no move.
+fn Trial.take_step(edit self, notebook: Notebook) {
   if notebook == @notebook { return }
   @history.record(@notebook)
-  @show(notebook)
+  @set_notebook(notebook)
 }
 
-// The notebook is tidied, wherever it came from.
-fn Trial.show(edit self, notebook: Notebook) {
+// Every change to the notebook ends here. It's tidied, wherever it came from, and the ruling, the
+// hint and the stroke all go, since they were about the old one. This leaves the history alone.
+fn Trial.set_notebook(edit self, notebook: Notebook) {
   @ruling = none
   @hint = none
   @notebook = notebook.tidied(@case.evidence)
@@ -131,18 +132,18 @@ fn Trial.show(edit self, notebook: Notebook) {
 
 pub fn Trial.undo(edit self) {
   var notebook = copy @notebook
-  if @history.undo(edit notebook) { @show(notebook) }
+  if @history.undo(edit notebook) { @set_notebook(notebook) }
 }
 
 pub fn Trial.redo(edit self) {
   var notebook = copy @notebook
-  if @history.redo(edit notebook) { @show(notebook) }
+  if @history.redo(edit notebook) { @set_notebook(notebook) }
 }
 
 pub fn Trial.start_over(edit self) {
   claim @notebook.supposition is none and @is_blank()
 
-  @revise(Notebook { ink: Notes.blank(@case.evidence.garden) })
+  @take_step(Notebook { ink: Notes.blank(@case.evidence.garden) })
 }
 
 // Puts the shaded patch to the court. A verdict fills in the remaining plots and every mark,
@@ -166,6 +167,6 @@ pub fn Trial.rest(edit self) {
     @history.clear()
   }
 
-  @show(notebook)
+  @set_notebook(notebook)
   @ruling = ruling
 }

@@ -39,7 +39,8 @@ type Play =
   | undo
   | redo
   | start_over
-  | hint
+  | ask_for_hint
+  | follow_hint
   | rest
   | reload
   | draw_the_answer
@@ -47,7 +48,7 @@ type Play =
   | withdraw
   | keep
   | conclude
-  | show_hint
+  | pencil_in_hint
 
 fn make_play(edit trial: Trial, play: Play) {
   witnesses = trial.case.evidence.witnesses()
@@ -63,11 +64,12 @@ fn make_play(edit trial: Trial, play: Play) {
     :withdraw => trial.withdraw()
     :keep => trial.keep()
     :conclude => trial.conclude()
-    :show_hint => trial.show_hint()
+    :pencil_in_hint => trial.pencil_in_hint()
     :undo => trial.undo()
     :redo => trial.redo()
     :start_over => trial.start_over()
-    :hint => trial.use_hint()
+    :ask_for_hint => trial.ask_for_hint()
+    :follow_hint => trial.follow_hint()
     :rest => trial.rest()
     :reload => trial = Trial.resume(trial.case, trial.progress())
     :draw_the_answer => for plot in 0..plot_count {
@@ -118,7 +120,7 @@ test "whatever else is played, the first win has a star just when no hint came b
   var trial = Trial(first_case()), archive = Archive {}, was_helped = false
   for play in plays + [:start_over, :draw_the_answer, :rest] {
     make_play(edit trial, play)
-    if play == :hint and archive.win(:chapter(1)) is none { was_helped = true }
+    if play == :ask_for_hint and archive.win(:chapter(1)) is none { was_helped = true }
     archive.record(:chapter(1), trial.progress())
   }
 
@@ -144,7 +146,7 @@ test "a press on ink is no move, so it leaves a hint, an overruling and Redo alo
   var trial = supposing_ada()
   trial.begin_stroke(plot_named("A1"), :spared)
   trial.undo()
-  if each(true, false) { trial.use_hint() } else { trial.rest() }
+  if each(true, false) { trial.ask_for_hint() } else { trial.rest() }
   before = copy trial
   trial.begin_stroke(plot_named("C2"), each(Shade.trampled, Shade.spared))
   trial.mark(named(each("Ada", "Clara")), each(Mark.unmarked, Mark.reliable, Mark.mistaken))
@@ -226,11 +228,11 @@ test "a page that doesn't know of suppositions reads only the ink" {
 test "each cross-examination in the casebook, once shown, concludes as its hint does" {
   var trial = Trial(Docket.chapter(each(8, 9, 11, 12)).brief().case), shown_count = 0
   while trial.notes().undecided_count() > 0 {
-    trial.use_hint()
+    trial.ask_for_hint()
     var shown = copy trial
-    trial.use_hint()
+    trial.follow_hint()
     if shown.hint is not some(:argument(:cross_examination(_))) { continue }
-    shown.show_hint()
+    shown.pencil_in_hint()
     expect shown.hint is some(:argument(:cross_examination(it)))
       and shown.broken_rule() == it.absurdity
     shown.conclude()

@@ -14,7 +14,7 @@ pub fn Trial.extend_stroke(edit self, spot: Spot) {
   shaded = @notebook.after(:shade(crossed, stroke.to))
   draws = shaded != @notebook
   if draws {
-    if stroke.has_drawn { @show(shaded) } else { @revise(shaded) }
+    if stroke.has_drawn { @set_notebook(shaded) } else { @take_step(shaded) }
   }
 
   @stroke = Stroke { ..stroke, last: spot, has_drawn: stroke.has_drawn or draws }
@@ -23,5 +23,5 @@ pub fn Trial.extend_stroke(edit self, spot: Spot) {
 pub fn Trial.end_stroke(edit self) { @stroke = none }
 
 pub fn Trial.mark(edit self, witness: Witness, mark: Mark) {
-  if not @is_over() { @revise(@notebook.after(:mark([witness], mark))) }
+  if not @is_over() { @take_step(@notebook.after(:mark([witness], mark))) }
 }

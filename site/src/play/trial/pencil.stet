@@ -34,7 +34,7 @@ pub fn Trial.suppose(edit self, witness: Witness, mark: Mark) {
     @notebook.supposition is some(it) and it.who == witness.who and it.mark() == mark
   }
 
-  if @can_suppose(witness) { @revise(@notebook.supposing(witness, mark)) }
+  if @can_suppose(witness) { @take_step(@notebook.supposing(witness, mark)) }
 }
 
 pub fn Trial.supposed_witness(self) -> Witness? {
@@ -45,13 +45,13 @@ pub fn Trial.supposed_witness(self) -> Witness? {
 pub fn Trial.withdraw(edit self) {
   claim @notebook.supposition is none and @notebook.ink == old @notebook.ink
 
-  @revise(Notebook { ink: @notebook.ink })
+  @take_step(Notebook { ink: @notebook.ink })
 }
 
 pub fn Trial.keep(edit self) {
   claim @notebook.supposition is none and @notebook.ink == (old self).notes()
 
-  @revise(Notebook { ink: @notes() })
+  @take_step(Notebook { ink: @notes() })
 }
 
 // The opposite mark is the player's own note. Nobody checks that their steps were forced.
@@ -69,5 +69,5 @@ pub fn Trial.conclude(edit self) {
   witness = @supposed_witness() else return
   if @broken_rule() is none { return }
   opposite = if @notes().mark_on(witness) == :reliable { Mark.mistaken } else { Mark.reliable }
-  @revise(Notebook { ink: @notebook.ink.after(:mark([witness], opposite)) })
+  @take_step(Notebook { ink: @notebook.ink.after(:mark([witness], opposite)) })
 }

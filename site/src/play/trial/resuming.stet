@@ -24,7 +24,7 @@ pub fn Trial.resume(take case: Case, progress: Progress?) -> Trial {
 
   var trial = Trial(case)
   saved = progress else return trial
-  trial.show(saved.notebook())
+  trial.set_notebook(saved.notebook())
   trial.has_had_hint = saved.has_had_hint
   if saved.verdict is not none { trial.rest() }
   trial
@@ -40,7 +40,7 @@ pub fn Trial.catch_up(edit self, saved: Progress) {
   is_hint_owed = @hint is not none and not saved.has_had_hint
   self =
     Trial.resume(@case, Progress { ..saved, has_had_hint: @has_had_hint or saved.has_had_hint })
-  if is_hint_owed { @use_hint() }
+  if is_hint_owed { @ask_for_hint() }
 }
 
 // A reload, or another tab, gets the ink as ink and the pencil as pencil.
