@@ -53,37 +53,24 @@ pub type Trial {
   }
   // The court says one thing at a time, so a hint never hides a ruling that's still in force.
   claim @ruling is none or @hint is none
+  // A hint shows only while it's true of the ink as it stands, and is always counted.
+  claim if @hint is some(hint) { hint.is_true_of(@case, @notebook.ink) and @has_had_hint }
+  // A drag can't carry on into a closed case. It may begin under an overruling, but withdraws that
+  // as soon as it changes a plot.
   claim if @stroke is some(stroke) {
     @ruling is none or (not stroke.has_drawn and @ruling is some(:overruled(_)))
   }
-  // A hint shows only while it's true of the ink as it stands, and is always counted.
-  claim if @hint is some(hint) { hint.is_true_of(@case, @notebook.ink) and @has_had_hint }
+  // Asking for a hint ends a drag, so one that's halfway done can't dismiss a hint unread.
   claim if @stroke is some(stroke) and stroke.has_drawn { @hint is none }
   // No move ever forgets a hint.
   claim every method { @has_had_hint or not old @has_had_hint }
   // Supposing never costs a star. Only a hint does, here or in another tab.
   claim every method except [ask_for_hint, catch_up] { @has_had_hint == old @has_had_hint }
-  // Under a supposition, the ink and the supposed mark stay as they are. The public methods that
-  // are left out say what they leave, apart from undo and redo, which bring back a whole notebook.
-  claim every method except [
-    withdraw,
-    keep,
-    conclude,
-    rest,
-    follow_hint,
-    pencil_in_hint,
-    start_over,
-    catch_up,
-    undo,
-    redo,
-    take_step,
-    set_notebook,
-  ] {
-    if old @notebook.supposition is some(was) {
-      @notebook.ink == old @notebook.ink
-        and @notebook.supposition is some(now)
-        and now.who == was.who
-        and now.mark() == was.mark()
+  // Under a supposition, the ink stays as it is, short of a verdict or starting over. The first
+  // three exceptions claim just what they add to it, and the others bring in a whole notebook.
+  claim every pub method except [keep, conclude, follow_hint, undo, redo, catch_up] {
+    if old @notebook.supposition is not none {
+      @notebook.ink == old @notebook.ink or @is_over() or @is_blank()
     }
   }
 
