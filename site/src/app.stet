@@ -27,7 +27,7 @@ task name_the_case {
 
 view Page() {
   if @docket is some(docket) {
-    <Sitting key={docket.id()} docket={docket}/>
+    <CaseScreen key={docket.id()} docket={docket}/>
   } else {
     <Masthead/>
     <Recess>"The clerk can’t find that case. " <a href="?case=1">"Go to the first one."</a></Recess>
@@ -45,7 +45,7 @@ fn Session.new(docket: Docket, take brief: Brief) -> Session {
 }
 
 // The bar is drawn here, and not by each screen, so that it keeps the focus when the case is ready.
-view Sitting(docket: Docket) {
+view CaseScreen(docket: Docket) {
   var session: Session? = if docket is :chapter(_) { Session(docket, docket.brief()) } else { none }
   var listener = shortcuts.Listener()
 

@@ -12,7 +12,7 @@ pub view Roll(edit trial: Trial, edit attention: Attention) {
       <li class="family-{family_of(household.members[0]).name}">
         <p>
           <b>{kin_of(household.members[0])}</b> " "
-          <small>{progress(household, @trial.notes())}</small>
+          <small>{summarize_marks(household, @trial.notes())}</small>
         </p>
         <div class="members">
           for witness in household.members {
@@ -25,7 +25,7 @@ pub view Roll(edit trial: Trial, edit attention: Attention) {
 }
 
 // This only adds up the player's own marks, and doesn't say whether they're right.
-fn progress(household: Household, notes: Notes) -> Text {
+fn summarize_marks(household: Household, notes: Notes) -> Text {
   named = household.members.count(it => notes.mark_on(it) == :mistaken)
   suspects = household.members.count(it => notes.mark_on(it) == :unmarked)
   if named > 0 { "{named} named" } else { suspects.with_noun("suspect", "suspects") }

@@ -16,14 +16,14 @@ header { display: flex; flex-wrap: wrap; align-items: center; gap: .3rem }
 h2 { margin: 0 auto 0 0; font-size: 1.1rem; white-space: nowrap }
 p { margin: 0 }
 .statement { font: italic 1rem/1.2 var(--font-heading) }
-.tally { font-size: .82rem; line-height: 1.25; color: var(--muted-foreground) }
-.tally b { color: var(--foreground) }
+.in-view { font-size: .82rem; line-height: 1.25; color: var(--muted-foreground) }
+.in-view b { color: var(--foreground) }
 
 .choice-reliable[aria-pressed=true] { background: #23753a; color: #fff }
 .choice-mistaken[aria-pressed=true] { background: #33241f; color: #ffd964 }
 .pencil[aria-pressed=true] { background: #fdfcf7; color: #3d4450; border: 1px dashed }
 
-/* Where the stand is narrow, the longest tally takes another line. */
+/* Where the stand is narrow, the longest words on a view take another line. */
 @media (max-width: 68.75em) {
   .stand { min-height: 9.5rem }
 }

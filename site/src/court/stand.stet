@@ -3,7 +3,7 @@ import ../art/people { Person }
 import ../play/trial { Trial }
 import ../rules/notes { Mark }
 import ../rules/witness { Witness }
-import ../words/testimony { standing, statement, tally_of }
+import ../words/testimony { describe_view, standing, statement }
 import ../words/village { full_name }
 
 pub view Stand(witness: Witness?, edit trial: Trial) {
@@ -36,8 +36,8 @@ view Testimony(witness: Witness, edit trial: Trial) {
     <MarkButton witness={witness} mark={:mistaken} trial={edit @trial}>"Mistaken"</MarkButton>
   </header>
   <p class="statement">{statement(witness)}</p>
-  <p class="tally">
-    "{tally_of(witness, notes)} "
+  <p class="in-view">
+    "{describe_view(witness, notes)} "
     <b>
       {standing(witness, household, notes)}
       if notes.belies_mark(witness) { " Your mark disagrees." }

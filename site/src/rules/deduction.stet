@@ -6,11 +6,11 @@ import ./notes { Mark, Move, Notes }
 import ./plots { Shade, Shading, all_plots, can_become, patch_of, plot_count, room_in }
 import ./trail { find_split, is_connected, trail_from }
 import ./truth { Truth, agrees_with, explains_household, explains_witness, is_possible, is_sound }
-import ./witness { Count, Tally, Witness }
+import ./witness { Count, CountRange, Witness }
 
 pub type Reason =
-  | count_is_forced(Witness, Mark, Tally)
-  | cannot_be_right(Witness, Tally)
+  | count_is_forced(Witness, Mark, CountRange)
+  | cannot_be_right(Witness, CountRange)
   | cannot_be_wrong(Witness)
   | mistake_is_found(Witness)
   | last_suspect(Witness)
@@ -64,32 +64,32 @@ fn by_count(witness: Witness, notes: Notes) -> Step? {
     if explains_witness(truth, witness) and agrees_with(notes, truth) { holds(result, truth) }
   }
 
-  tally = witness.tally(notes.shading)
+  range = witness.count_range(notes.shading)
   mark = notes.mark_on(witness)
-  if mark == :unmarked and not tally.allows(witness.count) {
-    return Step { move: :mark([witness], :mistaken), reason: :cannot_be_right(witness, tally) }
+  if mark == :unmarked and not range.allows(witness.count) {
+    return Step { move: :mark([witness], :mistaken), reason: :cannot_be_right(witness, range) }
   }
 
-  if tally.least == tally.most {
+  if range.least == range.most {
     if mark != :unmarked { return none }
     return Step { move: :mark([witness], :reliable), reason: :cannot_be_wrong(witness) }
   }
 
-  shade = try forced_shade(witness.count, mark, tally)
+  shade = try forced_shade(witness.count, mark, range)
   undecided = witness.sees.filter(plot => notes.shading[plot] == :undecided)
-  Step { move: :shade(undecided, shade), reason: :count_is_forced(witness, mark, tally) }
+  Step { move: :shade(undecided, shade), reason: :count_is_forced(witness, mark, range) }
 }
 
-// If the true count can only be at one end of the tally, the undecided plots must all go one way.
-fn forced_shade(count: Count, mark: Mark, tally: Tally) -> Shade? {
+// If the true count can only be at one end of the range, the undecided plots must all go one way.
+fn forced_shade(count: Count, mark: Mark, range: CountRange) -> Shade? {
   (fewest, most) = match mark {
     :reliable => (count, count)
-    :mistaken if not tally.allows(count - 1) => (count + 1, count + 1)
-    :mistaken if not tally.allows(count + 1) => (count - 1, count - 1)
+    :mistaken if not range.allows(count - 1) => (count + 1, count + 1)
+    :mistaken if not range.allows(count + 1) => (count - 1, count - 1)
     else => (count - 1, count + 1)
   }
 
-  if most == tally.least { :spared } else if fewest == tally.most { :trampled } else { none }
+  if most == range.least { :spared } else if fewest == range.most { :trampled } else { none }
 }
 
 fn by_gates(garden: Garden, shading: Shading) -> Step? {

@@ -25,11 +25,11 @@ test "each step leads to the next, until nothing more follows" {
 }
 
 test "even an unmarked witness is within one of the truth" {
-  expect forced_shade(1, :unmarked, Tally { least: 2, most: 4 }) == :spared
-  expect forced_shade(5, :unmarked, Tally { least: 2, most: 4 }) == :trampled
-  expect forced_shade(2, :unmarked, Tally { least: 2, most: 4 }) is none
-  expect forced_shade(3, :mistaken, Tally { least: 2, most: 4 }) is none
-  expect forced_shade(2, :mistaken, Tally { least: 2, most: 3 }) == :trampled
+  expect forced_shade(1, :unmarked, CountRange { least: 2, most: 4 }) == :spared
+  expect forced_shade(5, :unmarked, CountRange { least: 2, most: 4 }) == :trampled
+  expect forced_shade(2, :unmarked, CountRange { least: 2, most: 4 }) is none
+  expect forced_shade(3, :mistaken, CountRange { least: 2, most: 4 }) is none
+  expect forced_shade(2, :mistaken, CountRange { least: 2, most: 3 }) == :trampled
 }
 
 test "the shape of the patch decides some plots" {

@@ -68,15 +68,15 @@ pub fn Household.contradiction(self, shading: Shading) -> Contradiction? {
 
   wrong = @members.filter(it => not it.can_be_right(shading))
 
-  // A tally runs from the least damage that the shading allows to the most.
+  // A range runs from the least damage that the shading allows to the most.
   prove every member in @members {
-    member.tally(shading).least == member.true_count(patch_of(shading))
-      and member.tally(shading).most == member.true_count(room_in(shading))
+    member.count_range(shading).least == member.true_count(patch_of(shading))
+      and member.count_range(shading).most == member.true_count(room_in(shading))
   }
 
   prove every patch: Patch {
     every member in @members {
-      if can_become(shading, patch) { member.tally(shading).allows(member.true_count(patch)) }
+      if can_become(shading, patch) { member.count_range(shading).allows(member.true_count(patch)) }
     }
   }
 
@@ -107,8 +107,10 @@ pub proof fn no_false_alarm(household: Household, shading: Shading, patch: Patch
   require can_become(shading, patch) and household.fits(patch)
   claim household.contradiction(shading) is none
 
-  // However the undecided plots turn out, each true count is within its tally.
-  prove every member in household.members { member.tally(shading).allows(member.true_count(patch)) }
+  // However the undecided plots turn out, each true count is within its range.
+  prove every member in household.members {
+    member.count_range(shading).allows(member.true_count(patch))
+  }
 }
 
 // Once all that a household sees is decided, a shading that doesn't suit it is a contradiction.

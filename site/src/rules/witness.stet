@@ -14,9 +14,9 @@ pub type Count = Int where 0 <= it <= 9
 pub data Witness { key who: Villager, post: Spot, gaze: Gaze, sees: List<Plot>, count: Count }
 
 // The fewest and the most trampled plots that a view could turn out to have.
-pub data Tally { least: Size, most: Size }
+pub data CountRange { least: Size, most: Size }
 
-pub fn Tally.allows(self, count: Int) -> Bool { @least <= count <= @most }
+pub fn CountRange.allows(self, count: Int) -> Bool { @least <= count <= @most }
 
 pub fn Witness.family_number(self) -> Size { @who / max_members }
 
@@ -28,16 +28,16 @@ pub fn Witness.is_off_by_one(self, patch: Patch) -> Bool {
   (@true_count(patch) - @count).abs() == 1
 }
 
-pub fn Witness.tally(self, shading: Shading) -> Tally {
-  Tally {
+pub fn Witness.count_range(self, shading: Shading) -> CountRange {
+  CountRange {
     least: @sees.count(plot => shading[plot] == :trampled),
     most: @sees.count(plot => shading[plot] != :spared),
   }
 }
 
-pub fn Witness.can_be_right(self, shading: Shading) -> Bool { @tally(shading).allows(@count) }
+pub fn Witness.can_be_right(self, shading: Shading) -> Bool { @count_range(shading).allows(@count) }
 
 pub fn Witness.can_be_off_by_one(self, shading: Shading) -> Bool {
-  tally = @tally(shading)
-  tally.allows(@count - 1) or tally.allows(@count + 1)
+  range = @count_range(shading)
+  range.allows(@count - 1) or range.allows(@count + 1)
 }

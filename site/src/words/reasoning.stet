@@ -3,17 +3,17 @@ import ../rules/deduction { Step }
 import ../rules/notes { Mark, Move }
 import ../rules/plots { plot_name }
 import ../rules/solver { Absurdity }
-import ../rules/witness { Tally, Witness }
+import ../rules/witness { CountRange, Witness }
 import ./rulings { explain_objection }
 import ./village { first_name, full_name, kin_of }
 
 pub fn explain_step(step: Step) -> Text {
   because: Text = match step.reason {
-    :count_is_forced(witness, mark, tally) => {
-      explain_forced_count(witness, mark, tally, is_full: step.move is :shade(_, :spared))
+    :count_is_forced(witness, mark, range) => {
+      explain_forced_count(witness, mark, range, is_full: step.move is :shade(_, :spared))
     }
-    :cannot_be_right(witness, tally) =>
-      "{full_name(witness)} says {witness.count}, but {explain_mismatch(witness, tally)}."
+    :cannot_be_right(witness, range) =>
+      "{full_name(witness)} says {witness.count}, but {explain_mismatch(witness, range)}."
     :cannot_be_wrong(witness) =>
       "{full_name(witness)} says {witness.count}, which matches the whole view."
     :mistake_is_found(witness) =>
@@ -25,13 +25,13 @@ pub fn explain_step(step: Step) -> Text {
     :only_way => "The patch is in one piece, and every way to join it up crosses the same plot."
   }
 
-  "{because} {conclude(step.move)}"
+  "{because} {explain_move(step.move)}"
 }
 
 // A view is full if it can't have any more trampled plots, and otherwise needs all that it can get.
-fn explain_forced_count(witness: Witness, mark: Mark, tally: Tally, is_full: Bool) -> Text {
+fn explain_forced_count(witness: Witness, mark: Mark, range: CountRange, is_full: Bool) -> Text {
   (name, count) = (full_name(witness), witness.count)
-  truth = if is_full { tally.least } else { tally.most }
+  truth = if is_full { range.least } else { range.most }
   known = match mark {
     :reliable => "{name} is reliable, and says {count}."
     :mistaken => "{name}’s {count} is off by one, and only {truth} is possible."
@@ -43,13 +43,13 @@ fn explain_forced_count(witness: Witness, mark: Mark, tally: Tally, is_full: Boo
   "{known} {if is_full { "That many are trampled already." } else { "That takes every plot left in view." }}"
 }
 
-fn explain_mismatch(witness: Witness, tally: Tally) -> Text {
+fn explain_mismatch(witness: Witness, range: CountRange) -> Text {
   if witness.count > witness.sees.size { return "can see only {witness.sees.size} plots" }
-  if witness.count > tally.most { return "at most {tally.most} in view can be trampled" }
-  "the view already has {tally.least} trampled"
+  if witness.count > range.most { return "at most {range.most} in view can be trampled" }
+  "the view already has {range.least} trampled"
 }
 
-pub fn conclude(move: Move) -> Text {
+pub fn explain_move(move: Move) -> Text {
   (subjects, state) = match move {
     :shade(plots, shade) => (plots.map(plot_name), shade.name)
     :mark(witnesses, mark) => (witnesses.map(first_name), mark.name)

@@ -26,9 +26,9 @@ pub fn statement(witness: Witness) -> Text {
   "“{place} I saw {witness.count.with_noun("trampled plot", "trampled plots")}. {oath}”"
 }
 
-pub fn tally_of(witness: Witness, notes: Notes) -> Text {
-  tally = witness.tally(notes.shading)
-  "Of {witness.sees.size} plots in view, you have {tally.least} trampled and {tally.most - tally.least} undecided."
+pub fn describe_view(witness: Witness, notes: Notes) -> Text {
+  range = witness.count_range(notes.shading)
+  "Of {witness.sees.size} plots in view, you have {range.least} trampled and {range.most - range.least} undecided."
 }
 
 // How the count stands against the shading. It's empty if there's nothing to say yet.

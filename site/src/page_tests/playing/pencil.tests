@@ -58,7 +58,7 @@ test "ink is locked under a supposition, which outlasts a reload, and Withdraw l
   tab.pointer_up()
   pencilled = "A1 spared, C1 trampled, {in_pencil("A2 B2", "spared")}, C2 trampled, D2 spared in pencil, Ada reliable in pencil, Clara mistaken"
   expect notes(tab) == pencilled
-  expect tab.texts(css(".tally"))
+  expect tab.texts(css(".in-view"))
     == ["Of 4 plots in view, you have 1 trampled and 0 undecided. That matches."]
 
   tab.click(plot("C1"))

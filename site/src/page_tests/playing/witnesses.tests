@@ -11,7 +11,7 @@ test "a witness who is called testifies, and their view stays lit while plots ar
   trample(tab, "C2 C3")
   spare(tab, "A2")
   expect highlighted(tab, "seen") == "A2 B2 C2 D2"
-  expect tab.texts(css(".tally")) == ["Of 4 plots in view, you have 1 trampled and 2 undecided."]
+  expect tab.texts(css(".in-view")) == ["Of 4 plots in view, you have 1 trampled and 2 undecided."]
 
   tab.hover(witness("Cyril"))
   expect highlighted(tab, "seen") == "D1 D2 D3 D4"
@@ -51,14 +51,14 @@ test "the stand says whether a mismatch can be the household's one mistake" {
   tab = open_tab("/")
   tab.click(witness("Ada"))
   trample(tab, "C2 D2")
-  expect tab.texts(css(".tally b"))
+  expect tab.texts(css(".in-view b"))
     == ["That’s off, but no single count rules it out as the Applebys’ one mistake."]
   trample(tab, "A3")
-  expect tab.texts(css(".tally b")) == ["That’s off, and it can’t be the Applebys’ one mistake."]
+  expect tab.texts(css(".in-view b")) == ["That’s off, and it can’t be the Applebys’ one mistake."]
   spare(tab, "A2 B2 C2")
-  expect tab.texts(css(".tally b")) == ["That matches."]
+  expect tab.texts(css(".in-view b")) == ["That matches."]
   tab.click("Mistaken")
-  expect tab.texts(css(".tally b")) == ["That matches. Your mark disagrees."]
+  expect tab.texts(css(".in-view b")) == ["That matches. Your mark disagrees."]
 }
 
 // It can't be Ada's mistake, since Alf would then need D5 spared and Agnes would need it trampled.
@@ -68,7 +68,7 @@ test "the stand promises no more than the judge finds, taking each view by itsel
   spare(tab, "D2")
   tab.click(witness("Ada"))
   expect tab.count(css(".objection")) == 0
-  expect tab.texts(css(".tally")) == [
+  expect tab.texts(css(".in-view")) == [
     "Of 2 plots in view, you have 1 trampled and 1 undecided. That’s off, but no single count rules it out as the Applebys’ one mistake.",
   ]
 }
