@@ -97,7 +97,7 @@ view Entry(
       if saves.archive.win(docket) is some(win) {
         <span class="stamp stamp-{win.verdict.name}">
           "{verdict_name(win.verdict)}"
-          if win.was_unaided { " ★" }
+          if win.has_star { " ★" }
         </span>
       } else if saves.archive.file(docket) is some(file) and file.is_begun() {
         <small><i>"Begun"</i></small>

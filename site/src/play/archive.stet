@@ -5,7 +5,7 @@ import ../cases/docket { Docket }
 import ../rules/evidence { Verdict }
 import ../rules/notes { Notes }
 import ./notebook { Notebook, Supposition }
-import ./tally { Wins }
+import ./tally { HasStar, Wins }
 
 // The casebook's files and unfinished ones are kept for good, along with this many of the latest
 // others.
@@ -22,7 +22,8 @@ pub data Progress {
 pub fn Progress.notebook(self) -> Notebook { Notebook { ink: @notes, supposition: @supposition } }
 
 // The first time that a case was closed. Starting it over doesn't take that away.
-pub data Win { verdict: Verdict, was_unaided: Bool }
+pub data Win { verdict: Verdict, has_star: HasStar }
+Win is Json { has_star as "was_unaided" }
 
 pub data CaseFile { id: Text, progress: Progress, win: Win? }
 
@@ -65,13 +66,13 @@ pub fn Archive.wins(self) -> Wins {
   claim every file in @files { file.win is none or result.has(file.id) }
   claim every id, has_star in result {
     any file in @files {
-      file.id == id and file.win is some(win) and win.was_unaided == has_star
+      file.id == id and file.win is some(win) and win.has_star == has_star
     }
   }
 
-  var wins = Map<Text, Bool>()
+  var wins = Wins()
   for file in @files {
-    if file.win is some(win) { wins[file.id] = win.was_unaided }
+    if file.win is some(win) { wins[file.id] = win.has_star }
   }
 
   wins
@@ -92,7 +93,7 @@ pub fn Archive.record(edit self, docket: Docket, progress: Progress) {
     and if earlier is some(was) and was.win is not none {
       file.win == was.win
     } else if progress.verdict is some(verdict) {
-      file.win == Win { verdict, was_unaided: not file.progress.has_had_hint }
+      file.win == Win { verdict, has_star: not file.progress.has_had_hint }
     } else {
       file.win is none
     }
@@ -107,7 +108,7 @@ pub fn Archive.record(edit self, docket: Docket, progress: Progress) {
   id = docket.id()
   has_had_hint = progress.has_had_hint or (@progress_on(docket) is some(was) and was.has_had_hint)
   win = @win(docket)
-    else progress.verdict.map(verdict => Win { verdict, was_unaided: not has_had_hint })
+    else progress.verdict.map(verdict => Win { verdict, has_star: not has_had_hint })
   @put(CaseFile { id, progress: Progress { ..progress, has_had_hint }, win })
 }
 
@@ -162,7 +163,7 @@ fn reconciled(unsaved: CaseFile, later: CaseFile, base: CaseFile?) -> CaseFile {
 
   claim if unsaved.win is not none { result.win == unsaved.win }
   claim if later.win is not none { result.win is not none }
-  claim if unsaved.win is none and result.win is some(win) and win.was_unaided {
+  claim if unsaved.win is none and result.win is some(win) and win.has_star {
     later.win == win and not unsaved.progress.has_had_hint
   }
 
@@ -179,7 +180,7 @@ fn reconciled(unsaved: CaseFile, later: CaseFile, base: CaseFile?) -> CaseFile {
     id: unsaved.id,
     progress: Progress { ..work, has_had_hint: had_hint_first or later.progress.has_had_hint },
     win: unsaved.win
-      else later.win.map(it => Win { ..it, was_unaided: it.was_unaided and not had_hint_first }),
+      else later.win.map(it => Win { ..it, has_star: it.has_star and not had_hint_first }),
   }
 }
 

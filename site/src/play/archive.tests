@@ -17,7 +17,7 @@ test "the first win stands, however the case is replayed" {
   archive.record(:chapter(2), progress(none))
   archive.record(:chapter(2), progress(:guilty))
   expect archive.files.size == 1
-  expect archive.win(:chapter(2)) == Win { verdict: :guilty, was_unaided: false }
+  expect archive.win(:chapter(2)) == Win { verdict: :guilty, has_star: false }
 }
 
 test "the oldest closed cases are forgotten, but never the casebook's" {

@@ -2,7 +2,7 @@
 import json { Json }
 import ../cases/docket { Docket }
 import ./archive { Archive, Progress }
-import ./tally { Wins }
+import ./tally { HasStar, Wins }
 
 // `on_file` is the archive's wins as they were last seen. One of those may yet lose its star, to a
 // hint that another tab had failed to save. A win that leaves the archive is `forgotten`, and then
@@ -23,16 +23,16 @@ pub fn read_ledger(text: Str) -> Ledger? {
 }
 
 fn sound_wins(unread: Map<Text, json.RawJson>) -> Wins {
-  var wins = Map<Text, Bool>()
+  var wins = Wins()
   for id, raw in unread {
-    if json.try_decode<Bool>(raw.text()) is some(has_star) { wins[id] = has_star }
+    if json.try_decode<HasStar>(raw.text()) is some(has_star) { wins[id] = has_star }
   }
 
   wins
 }
 
 // Whether a case's first win has a star, or none if the ledger has no win for it.
-spec fn Ledger.star(self, id: Text) -> Bool? {
+spec fn Ledger.star(self, id: Text) -> HasStar? {
   if @forgotten.has(id) { @forgotten.get(id) } else { @on_file.get(id) }
 }
 

@@ -2,8 +2,11 @@
 import ../cases/court { Court }
 import ../cases/docket { Docket }
 
-// The id of each case that's been won, and whether that earned a star.
-pub type Wins = Map<Text, Bool>
+// A case's first win earns a star if it took no hint.
+pub type HasStar = Bool
+
+// Each case that's been won, by its id.
+pub type Wins = Map<Text, HasStar>
 
 // The cases that are counted together.
 pub type Series = court(Court) | daily

@@ -124,7 +124,7 @@ test "whatever else is played, the first win has a star just when no hint came b
     archive.record(:chapter(1), trial.progress())
   }
 
-  expect archive.win(:chapter(1)) == Win { verdict: :not_guilty, was_unaided: not was_helped }
+  expect archive.win(:chapter(1)) == Win { verdict: :not_guilty, has_star: not was_helped }
 }
 
 fn plot_named(name: Str) -> Plot { plots_named(name)[0] }

@@ -31,7 +31,7 @@ test "a case that's dropped from Adjourned still counts its hint" {
   tab.click("Rest your case")
   expect tab.texts(css(".verdict")) == ["Guilty! The trail leads to the sty."]
 
-  expect saved_archive(tab).win(:sitting(:petty, 1)) == Win { verdict: :guilty, was_unaided: false }
+  expect saved_archive(tab).win(:sitting(:petty, 1)) == Win { verdict: :guilty, has_star: false }
 }
 
 test "a hint still counts, and shows, when its tab catches up with work that it had missed" {
