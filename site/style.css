@@ -1,4 +1,5 @@
 @import "stet/look";
+@import "./layout.css";
 
 @palette { color: #8c3b2b; gray: warm }
 

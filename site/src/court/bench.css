@@ -14,11 +14,13 @@ header button { box-shadow: inset 0 0 0 1px var(--rule) }
 .stamp { position: absolute; left: 50%; bottom: .45rem; translate: -50%; font-size: 1.25rem; animation: stamp .35s .3s backwards }
 @keyframes stamp { from { scale: 3; opacity: 0 } }
 
-/* It lies over the case's story, so that it moves nothing, and covers nothing that can be pressed. */
+/*
+ * Only the narrow layout, in site/layout.css, shows this. It lies over the case's story, so that it
+ * moves nothing, and covers nothing that can be pressed.
+ */
 .outcry {
   position: absolute;
   inset: auto 0 calc(100% + .3rem);
-  display: none;
   padding: .45rem .7rem;
   border: 2px solid var(--alarm);
   border-radius: 12px;
@@ -26,10 +28,4 @@ header button { box-shadow: inset 0 0 0 1px var(--rule) }
   box-shadow: 0 -.3rem .4rem .3rem var(--paper);
   font-size: .92rem;
   line-height: 1.3;
-}
-
-/* On a phone, what the court says has to stay close to the garden. */
-@media (width < calc(344px + 32.25em)) {
-  .picture:not(:has(.stamp)) { display: none }
-  .outcry { display: block }
 }

@@ -23,12 +23,7 @@ p { margin: 0; font-size: .85rem; line-height: 1.25 }
 .choices > * { flex: 1 }
 .choices > :not(.primary) { box-shadow: inset 0 0 0 1px var(--rule) }
 
-/* On a phone it comes straight after the garden and its brushes. */
-@media (width < calc(344px + 32.25em)) {
-  .cross-examination { order: -1 }
-}
-
-/* With large text there, the Suppose buttons take a row each. */
+/* With large text on a phone, the Suppose buttons take a row each. */
 @media (width < 20em) {
   .cross-examination { min-height: 8.4rem }
 }
