@@ -1,9 +1,7 @@
-/* The stand keeps its height as witnesses come and go, so that nothing moves under the pointer. */
 .stand {
   display: grid;
   grid-template: auto auto 1fr / 3.4rem 1fr;
   gap: .1rem .6rem;
-  min-height: 8.4rem;
   padding: .5rem .7rem;
   border: 1px solid var(--rule);
   border-radius: 12px;
@@ -23,20 +21,23 @@ p { margin: 0 }
 .choice-mistaken[aria-pressed=true] { background: #33241f; color: #ffd964 }
 .pencil[aria-pressed=true] { background: #fdfcf7; color: #3d4450; border: 1px dashed }
 
-/* Where the stand is narrow, the longest words on a view take another line. */
-@media (max-width: 68.75em) {
-  .stand { min-height: 9.5rem }
-}
-
+/* 26.25em is 420px with the usual font, which takes in upright phones. The words need the room there. */
 @media (max-width: 26.25em) {
   .stand { grid-template-columns: 2.5rem 1fr; padding-inline: .5rem }
 }
 
-/* With large text on a phone, the testimony takes more lines, and then so do the buttons. */
-@media (width < 20em) {
-  .stand { min-height: 12rem }
-}
+/*
+ * The stand has room for most testimony from the start, so that calling a witness seldom moves the
+ * roll below it. It doesn't always keep its height: on a 360px touch screen, case 12 makes it grow
+ * from 152px to 169px. These heights, and the widths at which they begin, were found by trial.
+ */
+.stand { min-height: 8.4rem }
 
-@media (width < 16em) {
-  .stand { min-height: 14.5rem }
-}
+/* Up to 1100px with the usual font, which takes in phones and tablets, it has room for one more line. */
+@media (max-width: 68.75em) { .stand { min-height: 9.5rem } }
+
+/* With large text on a phone, the testimony takes more lines. */
+@media (width < 20em) { .stand { min-height: 12rem } }
+
+/* Once the font on a 360px screen is over 22.5px, so do the buttons. */
+@media (width < 16em) { .stand { min-height: 14.5rem } }

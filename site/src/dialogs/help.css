@@ -8,6 +8,7 @@ b { display: block; font: 700 1.1rem/1.25 var(--font-heading) }
 .pencil-help { padding-top: 1rem }
 :is(.controls, .pencil-help) p { margin-top: .4rem; font-size: .88rem }
 
+/* From 43.75em, which is 700px with the usual font, the words have room beside the list of shortcuts. */
 @media (min-width: 43.75em) {
   .controls { grid-template-columns: 1fr 15rem }
 }
