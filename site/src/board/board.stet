@@ -6,11 +6,12 @@ import ../play/moods { goat_mood, pig_mood }
 import ../play/trial { Trial }
 import ../rules/plots { Shade, patch_of }
 import ./beds { Beds }
+import ./gaze_signs { GazeSigns }
 import ./highlights { Highlight }
 import ./hoofprints { Hoofprints }
 import ./layout { board_width, move_to, path_width, percent, post_center }
 import ./plot_buttons { PlotButtons }
-import ./scenery { GazeSign, Grounds, look_across_each_other }
+import ./scenery { Grounds }
 
 pub view Board(edit trial: Trial, edit attention: Attention, brush: Shade) {
   evidence = @trial.case.evidence
@@ -33,10 +34,7 @@ pub view Board(edit trial: Trial, edit attention: Attention, brush: Shade) {
       <g transform={move_to(post_center(garden, garden.shed))}>
         <GoatShed mood={goat_mood(@trial)}/>
       </g>
-      for witness in witnesses {
-        is_crossed = witnesses.any(it => look_across_each_other(witness, it))
-        <GazeSign garden={garden} witness={witness} is_crossed={is_crossed}/>
-      }
+      <GazeSigns garden={garden} witnesses={witnesses}/>
     </svg>
     <PlotButtons trial={edit @trial} brush={brush} pointed={edit @attention.plot}/>
     for witness in witnesses {

@@ -1,5 +1,5 @@
 // Where things go in the drawing of a garden. Its top left plot begins at the origin.
-import ../rules/garden { Garden, Heading }
+import ../rules/garden { Garden }
 import ../rules/plots { Plot, Spot, spot_of }
 
 pub const plot_width = 100
@@ -30,20 +30,6 @@ pub fn post_center(garden: Garden, post: Spot) -> Point {
 pub fn on_fence(garden: Garden, post: Spot) -> Point {
   (from, to) = (center_of(post), plot_center(garden.nearest_plot(post)))
   Point { x: (3 * from.x + 2 * to.x) / 5, y: (3 * from.y + 2 * to.y) / 5 }
-}
-
-// An arrow's head reaches over the fence. One that would cross a neighbor's there stops short, as
-// far back as it can go without running under its witness.
-pub fn arrow_center(garden: Garden, post: Spot, heading: Heading, is_crossed: Bool) -> Point {
-  (sideways, inward) = if is_crossed { (27, 35) } else { (40, 40) }
-  (across, down) = if 0 <= post.column < garden.size {
-    (sideways, inward)
-  } else {
-    (inward, sideways)
-  }
-
-  from = center_of(post)
-  Point { x: from.x + heading.across * across, y: from.y + heading.down * down }
 }
 
 fn step_back(at: Int, width: Int) -> Int {

@@ -1,11 +1,7 @@
-// The parts of the drawing that never change during a case.
+// The grass, the fence and the tracks to the gates.
 import ../rules/garden { Garden }
 import ../rules/plots { Spot }
-import ../rules/witness { Witness }
-import ../words/village { family_of }
-import ./layout {
-  arrow_center, beds_width, board_width, move_to, on_fence, path_width, plot_center, post_center,
-}
+import ./layout { beds_width, board_width, move_to, on_fence, path_width, plot_center, post_center }
 
 pub view Grounds(garden: Garden) {
   width = beds_width(garden)
@@ -57,41 +53,4 @@ view GatePath(garden: Garden, home: Spot) {
   to = plot_center(garden.nearest_plot(home))
 
   <path d="M{from.x} {from.y}L{to.x} {to.y}" stroke="#e4d2a2" stroke-width="74"/>
-}
-
-// An arrow or a lantern on the fence shows how a witness is looking.
-pub view GazeSign(garden: Garden, witness: Witness, is_crossed: Bool) {
-  <g
-    class="gaze family-{family_of(witness).name}"
-    stroke="#33241f"
-    stroke-width="2.5"
-    stroke-linejoin="round"
-  >
-    match witness.gaze {
-      :along(heading) => {
-        at = arrow_center(garden, witness.post, heading, is_crossed)
-        <path
-          transform="{move_to(at)} rotate({Int(heading) * 45}){if is_crossed { " scale(.85)" } else { "" }}"
-          d="M0-23L15-3H6V17H-6V-3H-15Z"
-          fill="var(--family)"
-        />
-      }
-      :lantern => {
-        <g transform={move_to(on_fence(garden, witness.post))}>
-          <circle r="27" fill="#fff2a0" fill-opacity=".65" stroke="none"/>
-          <path d="M-9-8H9L11 11H-11Z" fill="#ffe45e"/>
-          <path d="M0-4q7 9 0 12q-7-3 0-12Z" fill="#f07d1a" stroke="none"/>
-          <path d="M-13-8L0-19L13-8ZM-13 11h26v6h-26Z" fill="var(--family)"/>
-        </g>
-      }
-    }
-  </g>
-}
-
-// Their lines of sight meet at the fence, half a step from each post.
-pub fn look_across_each_other(one: Witness, other: Witness) -> Bool {
-  (:along(here), :along(there)) = (one.gaze, other.gaze) else return false
-  one.post != other.post
-    and 2 * one.post.column + here.across == 2 * other.post.column + there.across
-    and 2 * one.post.row + here.down == 2 * other.post.row + there.down
 }
