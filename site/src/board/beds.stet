@@ -4,7 +4,7 @@ import ../play/notebook { Notebook }
 import ../rules/garden { Garden }
 import ../rules/plots { Shading, all_plots, grid_size, plot_name }
 import ../rules/trail { neighbors }
-import ./layout { Point, move_to, on_fence, plot_center }
+import ./layout { Point, move_to, on_fence, plot_center, plot_width }
 
 pub view Beds(garden: Garden, notebook: Notebook) {
   shading = notebook.notes().shading
@@ -30,7 +30,13 @@ pub view Beds(garden: Garden, notebook: Notebook) {
       class.pencil={is_in_pencil}
       transform={move_to(plot_center(plot))}
     >
-      <rect class="edge" x="-50" y="-50" width="100" height="100"/>
+      <rect
+        class="edge"
+        x={-plot_width / 2}
+        y={-plot_width / 2}
+        width={plot_width}
+        height={plot_width}
+      />
       // Each plant is turned its own way, so that the rows don't look stamped out.
       <g transform="rotate({plot * 137})">
         match shading[plot] {
@@ -104,12 +110,12 @@ fn mud_path(shading: Shading) -> Text {
     path.add("M{from.x} {from.y}h0")
     onward = neighbors(plot).filter(it => it > plot and shading[it] == :trampled)
     for next in onward {
-      path.add("M{from.x} {from.y}{if next == plot + 1 { "h" } else { "v" }}100")
+      path.add("M{from.x} {from.y}{if next == plot + 1 { "h" } else { "v" }}{plot_width}")
     }
 
     // A square of four would otherwise have a hole in its middle.
     if onward.size == 2 and shading[plot + grid_size + 1] == :trampled {
-      path.add("M{from.x} {from.y}l100 100")
+      path.add("M{from.x} {from.y}l{plot_width} {plot_width}")
     }
   }
 

@@ -1,7 +1,9 @@
 // The grass, the fence and the tracks to the gates.
 import ../rules/garden { Garden }
 import ../rules/plots { Spot }
-import ./layout { beds_width, board_width, move_to, on_fence, path_width, plot_center, post_center }
+import ./layout {
+  beds_width, board_width, move_to, on_fence, path_width, plot_center, plot_width, post_center,
+}
 
 pub view Grounds(garden: Garden) {
   width = beds_width(garden)
@@ -35,9 +37,10 @@ pub view Grounds(garden: Garden) {
     stroke="#8b6238"
     stroke-width="7"
   />
-  for at in 0..=garden.size {
+  for nth in 0..=garden.size {
+    at = nth * plot_width
     <path
-      d="M{at * 100} -8h0M{at * 100} {width + 8}h0M-8 {at * 100}h0M{width + 8} {at * 100}h0"
+      d="M{at} -8h0M{at} {width + 8}h0M-8 {at}h0M{width + 8} {at}h0"
       stroke="#6d4a28"
       stroke-width="13"
       stroke-linecap="round"
