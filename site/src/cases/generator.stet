@@ -12,7 +12,6 @@ import ./scene { Scene, invent_scene, path_around }
 pub data Recipe {
   size: GardenSize,
   household_sizes: List<Int>,
-  has_diagonals: Bool = true,
   has_lanterns: Bool = true,
   cross_examinations: Int = 0,
 }
@@ -40,8 +39,7 @@ pub fn generate(recipe: Recipe, seed: Int) -> Case {
 // Everyone who could stand round the scene and have something worth saying.
 fn honest_witnesses(scene: Scene, recipe: Recipe) -> List<Witness> {
   garden = scene.garden
-  headings = Heading.all.filter(it => recipe.has_diagonals or it.across == 0 or it.down == 0)
-  var gazes = headings.map(it => Gaze.along(it))
+  var gazes = Heading.all.map(it => Gaze.along(it))
   if recipe.has_lanterns { gazes.push(:lantern) }
 
   var witnesses = List<Witness>()
