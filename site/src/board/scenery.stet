@@ -1,9 +1,7 @@
 // The grass, the fence and the tracks to the gates.
 import ../rules/garden { Garden }
 import ../rules/plots { Spot }
-import ./layout {
-  beds_width, board_width, move_to, on_fence, path_width, plot_center, plot_width, post_center,
-}
+import ./layout { beds_width, board_width, path_width, plot_center, plot_width, post_center }
 
 pub view Grounds(garden: Garden) {
   width = beds_width(garden)

@@ -3,8 +3,8 @@ import json
 import random
 import ../cases/docket { Docket }
 import ../rules/case { Case }
-import ../rules/notes { Mark, Move, Notes, true_mark }
-import ../rules/plots { Plot, Shade, all_plots, plot_count, shade_in, spot_of }
+import ../rules/notes { Mark, Move, Notes }
+import ../rules/plots { Shade, plot_count, shade_in }
 import ../rules/witness { Villager, villager_count }
 import ./archive { Archive, read_archive }
 import ./trial { Trial }

@@ -2,7 +2,7 @@
 import json
 import test_tabs { css, open_tab, wait }
 import ../../cases/answers { answer_to, first_answer }
-import ../../play/archive { Archive, Win }
+import ../../play/archive { Win }
 import ../helpers/case_list { stamps }
 import ../helpers/player { follow_hint, plot, rest_on, trample, trample_by_key, trampled }
 import ../helpers/stored { copy_saves, saved_archive }
