@@ -1,7 +1,7 @@
 // Which case an address opens.
 import test_tabs { css, open_tab, wait }
-import ../../cases/answers { answer_to, first_answer }
-import ../helpers/player { follow_hint, trample, trampled }
+import ./cases/answers { answer_to, first_answer }
+import ./page_tests/helpers/player { follow_hint, trample, trampled }
 
 with test_tabs
 
