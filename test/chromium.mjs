@@ -8,6 +8,9 @@ import { extname, join } from "node:path"
 
 const types = { ".html": "text/html", ".js": "text/javascript", ".svg": "image/svg+xml" }
 
+// A command takes a moment. Past this, the script fails and names it, instead of hanging silently.
+const maxWaitMs = 120_000
+
 async function serve(site) {
   const server = createServer((request, response) => {
     const path = new URL(request.url, "http://site").pathname.replace(/\/$/, "/index.html")
@@ -35,6 +38,8 @@ function connect(chromium) {
 
   return (method, params, sessionId) => new Promise((resolve, reject) => {
     const id = ++lastId
+    const stalled = () => reject(Error(`Chromium never answered ${method} ${JSON.stringify(params)}`))
+    setTimeout(stalled, maxWaitMs).unref()
     waiting.set(id, ({ error, result }) => error ? reject(Error(error.message)) : resolve(result))
     chromium.stdio[3].write(JSON.stringify({ id, method, params, sessionId }) + "\0")
   })
